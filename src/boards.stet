@@ -1,9 +1,26 @@
 // The lists that the promoter looks at between shows.
 import unicode
 import ./cast { Performer }
+import ./season { Season }
 
 pub fn roster() -> Text {
   var rows: List<List<Text>> = [["Performer", "Day job"]]
   for performer in Performer.all { rows.push([performer.ring_name, performer.day_job]) }
   unicode.format_table(rows, [])
+}
+
+pub fn card(season: Season) -> Text {
+  if season.card.bouts.is_empty() {
+    return "The card is empty. Book a match, as in: dot beats rex"
+  }
+
+  var text = "Sunday's card\n"
+  for index, bout in season.card.bouts {
+    billing = if season.card.is_main_event(index) { " (main event)" } else { "" }
+    text.add(
+      "  {index + 1}. {bout.winner.ring_name} {bout.finish.verb} {bout.loser.ring_name}{billing}\n"
+    )
+  }
+
+  text
 }

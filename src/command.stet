@@ -1,24 +1,47 @@
 // Reads one line of the promoter's typing.
+import printf
+import ./card { Bout, Finish }
+import ./cast { Performer }
+import ./season { Booking }
 
-pub type Command = roster | help | quit
+pub type Command = book(Booking) | card | roster | help | quit
 
-pub type Misread = unknown_command
+pub type Misread = unknown_command | unknown_name(Text) | not_a_number(Text)
 
 pub fn parse(line: Str) -> Command {
   lowered = line.lower_ascii()
   match lowered.words().list() {
+    ["card"] => :card
     ["roster"] => :roster
     ["help"] | ["?"] => :help
     ["quit"] => :quit
+    ["cut", word] => :book(:cut(parse_number(word)))
+    ["main", word] => :book(:main_event(parse_number(word)))
+    [subject, verb, object] => :book(parse_sentence(subject, verb, object))
     else => fail Misread.unknown_command
   }
 }
 
+// Reads a line such as "dot beats rex".
+fn parse_sentence(subject: Str, verb: Str, object: Str) -> Booking {
+  finish = Finish.all.first_where(finish => finish.verb == verb) else fail Misread.unknown_command
+  :bout(Bout { winner: parse_name(subject), loser: parse_name(object), finish })
+}
+
+fn parse_name(word: Str) -> Performer {
+  Performer.from_name(word) else fail Misread.unknown_name(word)
+}
+
+fn parse_number(word: Str) -> Int { word.to_int() else fail Misread.not_a_number(word) }
+
 pub fn Misread.message(self) -> Text {
   match self {
     :unknown_command => "That isn't a command. Type help for the list."
+    :unknown_name(word) => {
+      names = Performer.all.map(performer => "{performer.name}").join(", ")
+      "Nobody here is called {printf.replace_control_chars(word)}. The names are {names}."
+    }
+    :not_a_number(word) =>
+      "That needs a number from the list, not {printf.replace_control_chars(word)}."
   }
 }
-
-expect parse("  ROSTER ") == :roster
-expect parse("roster now") fails :unknown_command

@@ -1,0 +1,33 @@
+const opener = Bout { winner: :dot, loser: :rex, finish: :clean }
+const middle = Bout { winner: :sal, loser: :pip, finish: :squash }
+const closer = Bout { winner: :vic, loser: :june, finish: :dirty }
+
+fn card_of(bouts: [Bout]) -> Card {
+  var card = Card.new()
+  for bout in bouts { card.add(bout) }
+  card
+}
+
+expect card_of([Bout { ..opener, loser: :dot }]) fails :own_opponent
+expect card_of([opener, Bout { ..middle, winner: :rex }]) fails :already_wrestling(:rex)
+expect card_of([opener, Bout { ..middle, loser: :dot }]) fails :already_wrestling(:dot)
+
+test "a night has room for three matches" {
+  var card = card_of([opener, middle, closer])
+  expect card.add(Bout { winner: :mona, loser: :otis, finish: :clean }) fails :card_full
+}
+
+test "moving or cutting a match keeps the others in order" {
+  var card = card_of([opener, middle, closer])
+  card.make_main_event(1)
+  expect card.bouts == [middle, closer, opener]
+  card.cut(2)
+  expect card.bouts == [middle, opener]
+}
+
+test "only a match that's on the card can be moved or cut" {
+  var card = card_of([opener])
+  number = each(Int.min_value(), -1, 0, 2, Int.max_value())
+  expect card.cut(number) fails :no_such_match
+  expect card.make_main_event(number) fails :no_such_match
+}

@@ -1,0 +1,13 @@
+expect parse("  ROSTER ") == :roster
+expect parse("roster now") fails :unknown_command
+expect parse("Dot cheats REX") == :book(:bout(Bout { winner: :dot, loser: :rex, finish: :dirty }))
+expect parse("dot tickles rex") fails :unknown_command
+expect parse("dot beats hulk") fails :unknown_name("hulk")
+expect parse("cut 2") == :book(:cut(2))
+expect parse("main 1") == :book(:main_event(1))
+expect parse("cut 99999999999999999999") fails :not_a_number(_)
+
+test "an escape code isn't echoed to the terminal" {
+  expect not Misread.unknown_name("\u{1b}[2J").message().contains("\u{1b}")
+  expect not Misread.not_a_number("\u{1b}[2J").message().contains("\u{1b}")
+}
