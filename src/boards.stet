@@ -3,9 +3,12 @@ import unicode
 import ./cast { Performer }
 import ./season { Season }
 
-pub fn roster() -> Text {
-  var rows: List<List<Text>> = [["Performer", "Day job"]]
-  for performer in Performer.all { rows.push([performer.ring_name, performer.day_job]) }
+pub fn roster(season: Season) -> Text {
+  var rows: List<List<Text>> = [["Performer", "Day job", "Fame"]]
+  for performer in Performer.all {
+    rows.push([performer.ring_name, performer.day_job, "*".repeat(season.crowd.fame_of(performer))])
+  }
+
   unicode.format_table(rows, [])
 }
 

@@ -4,13 +4,15 @@ import ./card { Bout, Finish }
 import ./cast { Performer }
 import ./season { Booking }
 
-pub type Command = book(Booking) | card | roster | help | quit
+pub type Command = book(Booking) | bell | skip | card | roster | help | quit
 
 pub type Misread = unknown_command | unknown_name(Text) | not_a_number(Text)
 
 pub fn parse(line: Str) -> Command {
   lowered = line.lower_ascii()
   match lowered.words().list() {
+    ["bell"] => :bell
+    ["skip"] => :skip
     ["card"] => :card
     ["roster"] => :roster
     ["help"] | ["?"] => :help

@@ -1,9 +1,14 @@
 // What the game says about itself.
+import ./reports { dollars }
+import ./season { last_week, roof_price }
 
-pub const welcome = """
-  SUNDAY NIGHT WRESTLING
-  Live from the Alder Street Hall
+pub fn welcome() -> Text {
   """
+    SUNDAY NIGHT WRESTLING
+
+    The roof of the Alder Street Hall leaks. You have {last_week} Sundays, a secondhand ring and eight neighbors to raise {dollars(roof_price)} for a new one.
+    """
+}
 
 pub const commands = """
   Write Sunday's card, using first names
@@ -12,6 +17,9 @@ pub const commands = """
     dot squashes rex    a humiliating win
     main 1              make match 1 the main event
     cut 1               take match 1 off the card
+  Run the week
+    bell                put on the show
+    skip                leave the hall dark this Sunday
   Look around
     card                what's booked so far
     roster              the performers

@@ -1,12 +1,28 @@
 // One game. Every change to it goes through the methods here.
 import ./card { Bout, Card }
+import ./crowd { Crowd, Night }
+
+pub const last_week = 12
+pub const roof_price = 6000
+const rent = 200
+const match_fee = 30  // for each wrestler
 
 // A change to Sunday's card.
 pub type Booking = bout(Bout) | cut(Int) | main_event(Int)
 
-pub type Season { pub readonly card: Card = Card.new() }
+pub type Season {
+  pub readonly week: Int = 1,
+  pub readonly fund: Int = 0,  // in dollars, and negative while the show is in debt
+  pub readonly card: Card = Card.new(),
+  pub readonly crowd: Crowd = Crowd.new(),
+}
+
+// All that came of one Sunday.
+pub data Report { night: Night, costs: Int }
 
 pub fn Season.new() -> Season { Season {} }
+
+pub fn Season.is_over(self) -> Bool { @week > last_week }
 
 pub fn Season.book(edit self, booking: Booking) {
   // A booking that's turned down changes nothing.
@@ -18,3 +34,17 @@ pub fn Season.book(edit self, booking: Booking) {
     :main_event(number) => @card.make_main_event(number)
   }
 }
+
+// Puts on the show, and moves to the next week. With an empty card, the hall stays dark.
+pub fn Season.ring_bell(edit self) -> Report {
+  require not @is_over()
+
+  card = replace(edit @card, Card.new())
+  night = @crowd.watch(card, @week)
+  report = Report { night, costs: costs_of(card) }
+  @fund += night.ticket_money() - report.costs
+  @week += 1
+  report
+}
+
+fn costs_of(card: Card) -> Int { rent + 2 * match_fee * card.bouts.size }

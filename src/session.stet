@@ -3,20 +3,26 @@ import ./boards
 import ./command
 import ./help
 import ./objections
+import ./reports
 import ./season { Booking, Season }
 
 pub type Session { season: Season, pub readonly is_over: Bool = false }
 
 pub fn Session.new() -> Session { Session { season: Season.new() } }
 
-pub fn Session.opening(self) -> Text { "{help.welcome}\n\n{boards.roster()}" }
+pub fn Session.opening(self) -> Text {
+  "{help.welcome()}\n\n{boards.roster(@season)}\n{reports.standing(@season)}"
+}
 
 pub fn Session.answer(edit self, line: Str) -> Text {
   order = command.parse(line) catch misread { return misread.message() }
   match order {
     :book(booking) => @book(booking)
+    :bell if @season.card.bouts.is_empty() => "There's no show yet. Book a match, or skip the week."
+    :skip if not @season.card.bouts.is_empty() => "You have matches booked. Cut them first."
+    :bell | :skip => @finish_week()
     :card => boards.card(@season)
-    :roster => boards.roster()
+    :roster => boards.roster(@season)
     :help => help.commands
     :quit => {
       @is_over = true
@@ -28,4 +34,11 @@ pub fn Session.answer(edit self, line: Str) -> Text {
 fn Session.book(edit self, booking: Booking) -> Text {
   @season.book(booking) catch reason { return objections.mistake(reason) }
   boards.card(@season)
+}
+
+fn Session.finish_week(edit self) -> Text {
+  report = @season.ring_bell()
+  @is_over = @season.is_over()
+  outlook = if @is_over { reports.ending(@season) } else { reports.standing(@season) }
+  "{reports.sunday(report)}\n{outlook}"
 }

@@ -21,3 +21,21 @@ test "each booking shows the card" {
 
 expect last_answer("dot beats rex; rex beats sal") == "Rex already has a match this Sunday."
 expect last_answer("dot beats rex; cut 1").starts_with("The card is empty.")
+expect last_answer("bell") == "There's no show yet. Book a match, or skip the week."
+expect last_answer("dot beats rex; skip") == "You have matches booked. Cut them first."
+
+test "a show prints its action and its gate, and clears the card" {
+  var game = Session.new()
+  answer = game.play("rex beats dot; bell")
+  expect answer.contains("MAIN EVENT: Dot Postal vs. Rex Platinum")
+  expect answer.contains("Rex has just enough left for the Repossession, and Dot stays down.")
+  expect answer.contains("WEEK 2 OF 12. Roof fund: $220 of")
+  expect game.play("card").starts_with("The card is empty.")
+}
+
+test "a dark hall still owes rent, and the season ends after twelve Sundays" {
+  var game = Session.new()
+  for _ in 0..11 { _ = game.play("skip") }
+  expect not game.is_over
+  expect game.play("skip").contains("The roof fund stands at -$2,400.") and game.is_over
+}

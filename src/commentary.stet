@@ -1,0 +1,79 @@
+// Tells the story of a show. It's given only what the audience saw.
+import ./card { Bout, max_bouts }
+import ./cast { Performer }
+import ./crowd { Night, Reaction }
+
+// In these lines, $A is the one who acts, $B is the other one, and $MOVE is $A's finisher.
+const openings: List<Text> = [
+  "$B backs $A into the corner and chops away while the front row counts.",
+  "They trade headlocks until $B sends $A over the top rope and into the raffle table.",
+  "$A starts fast, but runs into a clothesline that rattles the trophy case.",
+  "The fight spills past the coffee urn, and both dive back in at the count of nine.",
+  "$B climbs the ropes, waves to a cousin, and lands where $A used to be.",
+  "$A fights out of a sleeper hold as the bleachers stamp in time.",
+  "$B gets a two count, then another, and stops to argue with the referee.",
+]
+
+const clean_finishes: List<Text> = [
+  "$A ducks a wild swing and hits the $MOVE. One, two, three!",
+  "Out of nowhere, the $MOVE! $A pins $B in the middle of the ring.",
+  "$B kicks out of one $MOVE, but nobody kicks out of two. $A wins.",
+  "$A has just enough left for the $MOVE, and $B stays down.",
+]
+
+const dirty_finishes: List<Text> = [
+  "The referee stops to tie a shoe, and $A flattens $B with a cookie sheet for the pin.",
+  "$A throws a fistful of flour in $B's face and steals the three count.",
+  "$A pins $B with both feet on the ropes. Everyone sees it but the referee.",
+  "$A begs for a handshake, and $B falls for it. A roll of quarters ends the match.",
+]
+
+const squashes: List<Text> = [
+  "The bell is still ringing when $A hits the $MOVE. $B is pinned with one finger.",
+  "$A throws $B from corner to corner, stops for a photo, and ends it with the $MOVE.",
+  "$B lands one punch. $A looks at the spot, sighs, and delivers the $MOVE three times.",
+  "$A hits the $MOVE, sits down on $B, and eats a fan's hot dog during the count.",
+]
+
+pub fn night(show: Night) -> Text {
+  if show.reactions.is_empty() { return "The hall stays dark. A few regulars try the door.\n" }
+  var text = "{show.attendance} people find a folding chair.\n"
+  for index, reaction in show.reactions {
+    billing = if index == show.reactions.size - 1 { "MAIN EVENT" } else { "MATCH {index + 1}" }
+    text.add("\n{billing}: {poster(reaction.bout)}\n")
+    for paragraph in action(reaction, max_bouts * show.week + index) { text.add("  {paragraph}\n") }
+  }
+
+  text
+}
+
+// The names go in alphabetical order, so that the poster doesn't give the winner away.
+fn poster(bout: Bout) -> Text {
+  [bout.winner.ring_name, bout.loser.ring_name].sorted().join(" vs. ")
+}
+
+// `turn` chooses among the lines, so that neighboring matches and weeks read differently.
+fn action(reaction: Reaction, turn: Int) -> List<Text> {
+  bout = reaction.bout
+  var paragraphs = List<Text>()
+  if reaction.is_rematch { paragraphs.push("\"We just saw this one!\" somebody yells.") }
+  paragraphs.push(fill(script(bout, turn), bout.winner, bout.loser))
+  paragraphs
+}
+
+fn script(bout: Bout, turn: Int) -> Text {
+  match bout.finish {
+    :clean => "{pick(openings, turn)} {pick(clean_finishes, turn)}"
+    :dirty => "{pick(openings, turn)} {pick(dirty_finishes, turn)}"
+    :squash => pick(squashes, turn)
+  }
+}
+
+fn pick(lines: [Text], turn: Int) -> Text { lines[turn % lines.size] }
+
+fn fill(line: Str, actor: Performer, other: Performer) -> Text {
+  line
+    .replace("$A", actor.first_name())
+    .replace("$B", other.first_name())
+    .replace("$MOVE", actor.finisher)
+}

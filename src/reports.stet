@@ -1,0 +1,49 @@
+// What the promoter reads after a show, and at the end of the season.
+import unicode
+import ./commentary
+import ./season { Report, Season, last_week, roof_price }
+
+pub fn dollars(amount: Int) -> Text {
+  if amount < 0 { "-${amount.abs().with_commas()}" } else { "${amount.with_commas()}" }
+}
+
+pub fn sunday(report: Report) -> Text {
+  "===== SUNDAY NIGHT {report.night.week} =====\n{commentary.night(report.night)}\n{gate(report)}"
+}
+
+fn gate(report: Report) -> Text {
+  night = report.night
+  rows: List<List<Text>> = [
+    ["  Tickets", dollars(night.ticket_money())],
+    ["  Rent and pay", dollars(-report.costs)],
+    ["  For the roof", dollars(night.ticket_money() - report.costs)],
+  ]
+
+  "The gate\n{unicode.format_table(rows, [:left, :right])}"
+}
+
+pub fn standing(season: Season) -> Text {
+  fund = "Roof fund: {dollars(season.fund)} of {dollars(roof_price)}."
+  "WEEK {season.week} OF {last_week}. {fund} Regulars: {season.crowd.regulars}."
+}
+
+pub fn ending(season: Season) -> Text {
+  "THE SEASON IS OVER. The roof fund stands at {dollars(season.fund)}.\n{verdict(season.fund)}"
+}
+
+fn verdict(fund: Int) -> Str {
+  if fund >= roof_price * 3 / 2 {
+    "The hall gets a new roof, and a neon sign with your name on it."
+  } else if fund >= roof_price {
+    "The hall gets its new roof! The whole street wants another season."
+  } else if fund >= roof_price / 2 {
+    "It buys a very good tarp. There's always next year."
+  } else if fund >= 0 {
+    "It buys a few more buckets. Sundays go back to bingo."
+  } else {
+    "You sell the ring to pay the rent. Sundays go back to bingo."
+  }
+}
+
+expect dollars(-1250) == "-$1,250"
+expect verdict(roof_price).contains("new roof") and verdict(roof_price - 1).contains("tarp")
