@@ -2,6 +2,8 @@
 import ./card { Bout, max_bouts }
 import ./cast { Performer }
 import ./crowd { Night, Reaction }
+import ./layout { dollars, join_with_and }
+import ./memory { Wrong, total_heat }
 
 // In these lines, $A is the one who acts, $B is the other one, and $MOVE is $A's finisher.
 const openings: List<Text> = [
@@ -41,7 +43,7 @@ pub fn night(show: Night) -> Text {
   for index, reaction in show.reactions {
     billing = if index == show.reactions.size - 1 { "MAIN EVENT" } else { "MATCH {index + 1}" }
     text.add("\n{billing}: {poster(reaction.bout)}\n")
-    for paragraph in action(reaction, max_bouts * show.week + index) { text.add("  {paragraph}\n") }
+    for paragraph in action(reaction, show.week, index) { text.add("  {paragraph}\n") }
   }
 
   text
@@ -52,13 +54,40 @@ fn poster(bout: Bout) -> Text {
   [bout.winner.ring_name, bout.loser.ring_name].sorted().join(" vs. ")
 }
 
-// `turn` chooses among the lines, so that neighboring matches and weeks read differently.
-fn action(reaction: Reaction, turn: Int) -> List<Text> {
+fn action(reaction: Reaction, week: Int, index: Int) -> List<Text> {
+  turn = max_bouts * week + index  // This chooses the lines, so that neighboring matches differ.
   bout = reaction.bout
   var paragraphs = List<Text>()
   if reaction.is_rematch { paragraphs.push("\"We just saw this one!\" somebody yells.") }
   paragraphs.push(fill(script(bout, turn), bout.winner, bout.loser))
+  if not reaction.settled.is_empty() { paragraphs.push(payoff(reaction, week)) }
   paragraphs
+}
+
+fn payoff(reaction: Reaction, week: Int) -> Text {
+  heat = total_heat(reaction.settled, week)
+  sound = if heat >= 90 {
+    "Grown adults weep. They can hear it at the fire station."
+  } else if heat >= 45 {
+    "The whole hall is standing on its chairs."
+  } else if reaction.settled.all(wrong => week < wrong.best_week()) {
+    "They clap, but they'd hardly had time to get angry."
+  } else if reaction.settled.all(wrong => week > wrong.best_week()) {
+    "A cheer from those who still remember what it was about."
+  } else {
+    "A roar goes up, and popcorn flies."
+  }
+
+  "REVENGE! {grievance(reaction.settled)} Now they're even. {sound} The hat comes back with {dollars(reaction.bonus)}."
+}
+
+// Sums up one offender's wrongs, as in "Rex cheated Dot in week 1 and cheated Dot in week 2."
+pub fn grievance(wrongs: [Wrong]) -> Text {
+  require not wrongs.is_empty()
+
+  deeds =
+    wrongs.map(wrong => "{wrong.offense.verb} {wrong.victim.first_name()} in week {wrong.week}")
+  "{wrongs[0].offender.first_name()} {join_with_and(deeds)}."
 }
 
 fn script(bout: Bout, turn: Int) -> Text {

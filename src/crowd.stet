@@ -1,26 +1,42 @@
 // The audience. All that it knows comes from the cards that it has watched.
-import ./card { Bout, Card }
+import ./calendar
+import ./card { Bout, Card, Finish }
 import ./cast { Pair, Performer }
+import ./memory { Memory, Wrong, total_heat }
 
 const ticket_price = 5
 const diehards = 20  // These regulars come however bad the show gets.
 const rematch_weeks = 2
+const fans_lost_per_stale_wrong = 2
 
 type Fame = Int where 1 <= it <= 9
 
 pub type Crowd {
   pub readonly regulars: Int = 60,
+  pub readonly memory: Memory = Memory.new(),
   fame: [Fame; 8],
   last_met: Map<Pair, Int> = Map(),  // the week of each pair's latest match
 }
 
+// When a bout goes on, and in front of how many.
+data Stage { week: Int, attendance: Int, has_top_billing: Bool }
+
 // How the crowd took one bout.
-pub data Reaction { bout: Bout, is_rematch: Bool }
+pub data Reaction {
+  bout: Bout,
+  is_rematch: Bool,
+  settled: List<Wrong>,  // the wrongs that the winner avenged
+  bonus: Int,            // in dollars
+}
 
 // A show, as it looked from the seats.
-pub data Night { week: Int, attendance: Int, reactions: List<Reaction> }
+pub data Night { week: Int, attendance: Int, reactions: List<Reaction>, gone_stale: List<Wrong> }
 
 pub fn Night.ticket_money(self) -> Int { @attendance * ticket_price }
+
+pub fn Night.bonus(self) -> Int { @reactions.sum(reaction => reaction.bonus) }
+
+pub fn Night.gate(self) -> Int { @ticket_money() + @bonus() }
 
 pub fn Crowd.new() -> Crowd {
   var fame: [Fame; 8] = [1; 8]
@@ -33,8 +49,12 @@ pub fn Crowd.fame_of(self, performer: Performer) -> Int { @fame[Int(performer)] 
 pub fn Crowd.watch(edit self, card: Card, week: Int) -> Night {
   attendance = @turnout(card)
   var reactions = List<Reaction>()
-  for bout in card.bouts { reactions.push(@watch_bout(bout, week)) }
-  night = Night { week, attendance, reactions }
+  for index, bout in card.bouts {
+    has_top_billing = card.is_main_event(index) or calendar.is_finale(week)
+    reactions.push(@watch_bout(bout, Stage { week, attendance, has_top_billing }))
+  }
+
+  night = Night { week, attendance, reactions, gone_stale: @memory.forget_stale(week + 1) }
   @change_regulars(night.excitement() - @expectation())
   night
 }
@@ -51,23 +71,42 @@ fn Crowd.turnout(self, card: Card) -> Int {
   heads
 }
 
-fn Crowd.watch_bout(edit self, bout: Bout, week: Int) -> Reaction {
+fn Crowd.watch_bout(edit self, bout: Bout, stage: Stage) -> Reaction {
+  week = stage.week
   pair = Pair.of(bout.winner, bout.loser)
   is_rematch = @last_met.get(pair) is some(met) and week - met <= rematch_weeks
   @last_met[pair] = week
-  if bout.finish is :squash {
-    @change_fame(bout.winner, 1)
-    @change_fame(bout.loser, -1)
+
+  var settled = List<Wrong>()
+  if bout.finish is :dirty {
+    @memory.witness(Wrong { offender: bout.winner, victim: bout.loser, offense: :cheating, week })
+  } else {
+    settled = @memory.avenge(bout.winner, bout.loser)
   }
 
-  Reaction { bout, is_rematch }
+  if bout.finish is :squash or not settled.is_empty() { @change_fame(bout.winner, 1) }
+  if bout.finish is :squash { @change_fame(bout.loser, -1) }
+  bonus = revenge_bonus(total_heat(settled, week), bout.finish, stage)
+  Reaction { bout, is_rematch: is_rematch and settled.is_empty(), settled, bonus }
 }
 
-fn Reaction.excitement(self) -> Int {
-  if @is_rematch { -2 } else { 2 }
+// The hat goes round, and everyone puts in four cents for each point of heat. A squash gets half
+// as much again, and the undercard only half.
+fn revenge_bonus(heat: Int, finish: Finish, stage: Stage) -> Int {
+  var cents_per_head = 4 * heat
+  if finish is :squash { cents_per_head += cents_per_head / 2 }
+  if not stage.has_top_billing { cents_per_head /= 2 }
+  cents_per_head * stage.attendance / 100
 }
 
-fn Night.excitement(self) -> Int { @reactions.sum(reaction => reaction.excitement()) }
+fn Reaction.excitement(self, week: Int) -> Int {
+  if @is_rematch { -2 } else { 2 + total_heat(@settled, week) / 4 }
+}
+
+fn Night.excitement(self) -> Int {
+  @reactions.sum(reaction => reaction.excitement(@week))
+    - fans_lost_per_stale_wrong * @gone_stale.size
+}
 
 // The excitement that it takes to hold on to the regulars. A bigger crowd is harder to please.
 fn Crowd.expectation(self) -> Int { @regulars / 7 }

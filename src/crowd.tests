@@ -33,3 +33,51 @@ test "the same match every week drives off all but the diehards" {
   for week in 1..=12 { _ = crowd.see(week, [dot_beats_rex]) }
   expect crowd.regulars == diehards
 }
+
+const rex_cheats_dot = Bout { winner: :rex, loser: :dot, finish: :dirty }
+
+fn crowd_that_saw_cheating() -> Crowd {
+  var crowd = Crowd.new()
+  _ = crowd.see(1, [rex_cheats_dot])
+  crowd
+}
+
+test "revenge pays by heat and by head, and only once" {
+  var crowd = crowd_that_saw_cheating()
+  night = crowd.see(3, [dot_beats_rex])
+  expect night.attendance == 90 and night.bonus() == 72  // 80 cents from each
+  expect not night.reactions[0].is_rematch and crowd.fame_of(:dot) == 5
+  expect crowd.see(4, [dot_beats_rex]).bonus() == 0
+}
+
+test "only the victim's honest win is revenge" {
+  var crowd = crowd_that_saw_cheating()
+  bout = each(
+    Bout { ..dot_beats_rex, finish: :dirty },
+    Bout { ..dot_beats_rex, winner: :sal },
+    Bout { ..rex_cheats_dot, finish: :clean },
+  )
+
+  expect crowd.see(3, [bout]).bonus() == 0
+  expect crowd.memory.owed(:dot, :rex).size == 1
+}
+
+test "a squash pays half as much again" {
+  var crowd = crowd_that_saw_cheating()
+  expect crowd.see(3, [Bout { ..dot_beats_rex, finish: :squash }]).bonus() == 108
+}
+
+test "the undercard pays half, except in the finale" {
+  var crowd = Crowd.new()
+  week = each(11, 12)
+  _ = crowd.see(week - 2, [rex_cheats_dot])
+  night = crowd.see(week, [dot_beats_rex, sal_beats_pip])
+  expect night.attendance == 96 and night.bonus() == if week == 12 { 76 } else { 38 }
+}
+
+test "the crowd gives up on a wrong that's left too long" {
+  var crowd = crowd_that_saw_cheating()
+  expect crowd.see(4, []).gone_stale.is_empty()
+  expect crowd.see(5, []).gone_stale.size == 1
+  expect crowd.see(6, [dot_beats_rex]).bonus() == 0
+}

@@ -1,6 +1,7 @@
 // What the game says about itself.
-import ./reports { dollars }
-import ./season { last_week, roof_price }
+import ./calendar { last_week }
+import ./layout { dollars }
+import ./season { roof_price }
 
 pub fn welcome() -> Text {
   """

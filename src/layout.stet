@@ -1,7 +1,16 @@
-// Fits text to an ordinary terminal.
+// Formats money and lists, and fits text to an ordinary terminal.
 import unicode/wrapping
 
 const width = 79
+
+pub fn dollars(amount: Int) -> Text {
+  if amount < 0 { "-${amount.abs().with_commas()}" } else { "${amount.with_commas()}" }
+}
+
+pub fn join_with_and(items: [Text]) -> Text {
+  if items.size <= 1 { return items.join("") }
+  "{items[..items.size - 1].join(", ")} and {items[items.size - 1]}"
+}
 
 // Breaks each long line at spaces, and keeps its indent. Short lines, such as a table's, stay as
 // they are.
@@ -16,3 +25,5 @@ fn wrap_line(line: Str) -> List<Text> {
 
 expect wrap("a  b\n\nc") == "a  b\n\nc"
 expect wrap("  {"x".repeat(75)} y z") == "  {"x".repeat(75)} y\n  z"
+expect dollars(-1250) == "-$1,250"
+expect join_with_and(["a"]) == "a" and join_with_and(["a", "b", "c"]) == "a, b and c"

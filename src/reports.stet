@@ -1,11 +1,9 @@
 // What the promoter reads after a show, and at the end of the season.
 import unicode
+import ./calendar { last_week }
 import ./commentary
-import ./season { Report, Season, last_week, roof_price }
-
-pub fn dollars(amount: Int) -> Text {
-  if amount < 0 { "-${amount.abs().with_commas()}" } else { "${amount.with_commas()}" }
-}
+import ./layout { dollars }
+import ./season { Report, Season, roof_price }
 
 pub fn sunday(report: Report) -> Text {
   "===== SUNDAY NIGHT {report.night.week} =====\n{commentary.night(report.night)}\n{gate(report)}"
@@ -15,8 +13,9 @@ fn gate(report: Report) -> Text {
   night = report.night
   rows: List<List<Text>> = [
     ["  Tickets", dollars(night.ticket_money())],
+    ["  Revenge bonus", dollars(night.bonus())],
     ["  Rent and pay", dollars(-report.costs)],
-    ["  For the roof", dollars(night.ticket_money() - report.costs)],
+    ["  For the roof", dollars(night.gate() - report.costs)],
   ]
 
   "The gate\n{unicode.format_table(rows, [:left, :right])}"
@@ -45,5 +44,4 @@ fn verdict(fund: Int) -> Str {
   }
 }
 
-expect dollars(-1250) == "-$1,250"
 expect verdict(roof_price).contains("new roof") and verdict(roof_price - 1).contains("tarp")

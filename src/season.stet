@@ -1,8 +1,8 @@
 // One game. Every change to it goes through the methods here.
+import ./calendar { last_week }
 import ./card { Bout, Card }
 import ./crowd { Crowd, Night }
 
-pub const last_week = 12
 pub const roof_price = 6000
 const rent = 200
 const match_fee = 30  // for each wrestler
@@ -42,7 +42,7 @@ pub fn Season.ring_bell(edit self) -> Report {
   card = replace(edit @card, Card.new())
   night = @crowd.watch(card, @week)
   report = Report { night, costs: costs_of(card) }
-  @fund += night.ticket_money() - report.costs
+  @fund += night.gate() - report.costs
   @week += 1
   report
 }

@@ -1,0 +1,79 @@
+// What the crowd remembers: who wronged whom, and which scores are still to be settled.
+import ./cast { Performer }
+
+// A worse wrong is worth more at its peak, and takes more weeks to get there.
+pub table Offense | peak_heat: Int | weeks_to_ripen: Int | verb: Str {
+  cheating        | 20             | 2                   | "cheated"
+}
+
+const weeks_to_fade = 3
+
+pub data Wrong { offender: Performer, victim: Performer, offense: Offense, week: Int }
+
+pub fn Wrong.best_week(self) -> Int { @week + @offense.weeks_to_ripen }
+
+pub fn Wrong.stale_week(self) -> Int { @best_week() + weeks_to_fade }
+
+// How badly the crowd wants to see this wrong avenged. It climbs slowly at first, so that waiting
+// for the best week is worth the risk.
+pub fn Wrong.heat(self, week: Int) -> Int {
+  require week >= @week
+  claim 0 <= result <= @offense.peak_heat
+  claim (result == 0) == (week >= @stale_week())
+
+  if week >= @stale_week() { return 0 }
+  if week > @best_week() {
+    return @offense.peak_heat * (@stale_week() - week) / weeks_to_fade
+  }
+
+  @offense.peak_heat * (week - @week + 1).pow(2) / (@offense.weeks_to_ripen + 1).pow(2)
+}
+
+pub proof fn heat_grows_and_then_goes_stale(wrong: Wrong, week: Int, next_week: Int) {
+  require wrong.week <= week, next_week == week + 1
+  claim if week < wrong.best_week() { wrong.heat(week) < wrong.heat(next_week) }
+  claim if wrong.best_week() <= week < wrong.stale_week() {
+    wrong.heat(week) > wrong.heat(next_week)
+  }
+}
+
+pub fn total_heat(wrongs: [Wrong], week: Int) -> Int { wrongs.sum(wrong => wrong.heat(week)) }
+
+pub type Memory {
+  pub readonly seen: List<Wrong> = [],
+  pub readonly open: List<Wrong> = [],  // neither avenged nor forgotten
+  pub readonly avenged: List<Wrong> = [],
+}
+  // Only a wrong that was seen can be avenged, and no more often than it was seen.
+  claim every wrong: Wrong {
+    @open.count(each => each == wrong) + @avenged.count(each => each == wrong)
+      <= @seen.count(each => each == wrong)
+  }
+
+pub fn Memory.new() -> Memory { Memory {} }
+
+pub fn Memory.witness(edit self, wrong: Wrong) {
+  @seen.push(wrong)
+  @open.push(wrong)
+}
+
+pub fn Memory.owed(self, victim: Performer, offender: Performer) -> List<Wrong> {
+  @open.filter(wrong => wrong.victim == victim and wrong.offender == offender)
+}
+
+// Settles all that the offender owes the victim, and returns those wrongs.
+pub fn Memory.avenge(edit self, victim: Performer, offender: Performer) -> List<Wrong> {
+  claim @avenged == old @avenged + result
+
+  settled = @owed(victim, offender)
+  @open.retain(wrong => not (wrong.victim == victim and wrong.offender == offender))
+  @avenged.extend(settled)
+  settled
+}
+
+// Forgets the wrongs that nobody will care about by this week, and returns them.
+pub fn Memory.forget_stale(edit self, week: Int) -> List<Wrong> {
+  stale = @open.filter(wrong => wrong.stale_week() <= week)
+  @open.retain(wrong => wrong.stale_week() > week)
+  stale
+}

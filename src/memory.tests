@@ -1,0 +1,32 @@
+const cheated = Wrong { offender: :rex, victim: :dot, offense: :cheating, week: 1 }
+
+fn heat_by_week(offense: Offense) -> List<Int> {
+  List.filled_by(8, age => Wrong { ..cheated, offense }.heat(1 + age))
+}
+
+expect heat_by_week(:cheating) == [2, 8, 20, 13, 6, 0, 0, 0]
+
+test "revenge settles one victim's score with one offender, once" {
+  var memory = Memory.new()
+  again = Wrong { ..cheated, week: 2 }
+  others: List<Wrong> = [
+    Wrong { ..cheated, victim: :pip },
+    Wrong { ..cheated, offender: :sal },
+    Wrong { ..cheated, offender: :dot, victim: :rex },
+  ]
+
+  for wrong in others { memory.witness(wrong) }
+  memory.witness(cheated)
+  memory.witness(again)
+  expect memory.avenge(:dot, :rex) == [cheated, again]
+  expect memory.avenge(:dot, :rex) == []
+  expect memory.open == others
+}
+
+test "a stale wrong can't be avenged" {
+  var memory = Memory.new()
+  memory.witness(cheated)
+  expect memory.forget_stale(5) == []
+  expect memory.forget_stale(6) == [cheated]
+  expect memory.avenge(:dot, :rex) == []
+}
