@@ -4,7 +4,7 @@ import ./card { Bout, Finish }
 import ./cast { Performer }
 import ./season { Booking }
 
-pub type Command = book(Booking) | bell | skip | card | roster | help | quit
+pub type Command = book(Booking) | bell | skip | card | feuds | roster | help | quit
 
 pub type Misread = unknown_command | unknown_name(Text) | not_a_number(Text)
 
@@ -14,6 +14,7 @@ pub fn parse(line: Str) -> Command {
     ["bell"] => :bell
     ["skip"] => :skip
     ["card"] => :card
+    ["feuds"] => :feuds
     ["roster"] => :roster
     ["help"] | ["?"] => :help
     ["quit"] => :quit

@@ -23,6 +23,7 @@ pub const commands = """
     skip                leave the hall dark this Sunday
   Look around
     card                what's booked so far
+    feuds               what the crowd wants settled, and when
     roster              the performers
     help, quit
   """

@@ -6,7 +6,16 @@ import ./layout { dollars }
 import ./season { Report, Season, roof_price }
 
 pub fn sunday(report: Report) -> Text {
-  "===== SUNDAY NIGHT {report.night.week} =====\n{commentary.night(report.night)}\n{gate(report)}"
+  night = report.night
+  var text = "===== SUNDAY NIGHT {night.week} =====\n{commentary.night(night)}\n{gate(report)}"
+  items = news(report)
+  if not items.is_empty() { text.add("\nAfter the show\n") }
+  for item in items { text.add("  {item}\n") }
+  text
+}
+
+fn news(report: Report) -> List<Text> {
+  report.night.gone_stale.map(wrong => "{commentary.grievance([wrong])} Nobody cares any more.")
 }
 
 fn gate(report: Report) -> Text {

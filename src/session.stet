@@ -1,6 +1,7 @@
 // Answers each line that the promoter types.
 import ./boards
 import ./command
+import ./feuds
 import ./help
 import ./objections
 import ./reports
@@ -22,6 +23,7 @@ pub fn Session.answer(edit self, line: Str) -> Text {
     :skip if not @season.card.bouts.is_empty() => "You have matches booked. Cut them first."
     :bell | :skip => @finish_week()
     :card => boards.card(@season)
+    :feuds => feuds.talk(@season.crowd.memory, @season.week)
     :roster => boards.roster(@season)
     :help => help.commands
     :quit => {
@@ -39,6 +41,7 @@ fn Session.book(edit self, booking: Booking) -> Text {
 fn Session.finish_week(edit self) -> Text {
   report = @season.ring_bell()
   @is_over = @season.is_over()
-  outlook = if @is_over { reports.ending(@season) } else { reports.standing(@season) }
-  "{reports.sunday(report)}\n{outlook}"
+  if @is_over { return "{reports.sunday(report)}\n{reports.ending(@season)}" }
+  talk = feuds.talk(@season.crowd.memory, @season.week)
+  [reports.sunday(report), talk, reports.standing(@season)].join("\n")
 }

@@ -39,3 +39,11 @@ test "a dark hall still owes rent, and the season ends after twelve Sundays" {
   expect not game.is_over
   expect game.play("skip").contains("The roof fund stands at -$2,400.") and game.is_over
 }
+
+test "the talk of the town follows each show, until it goes stale" {
+  var game = Session.new()
+  expect game.play("rex cheats dot; bell").contains("Dot wants Rex: heat 8 this Sunday")
+  expect game.play("skip; feuds").contains("RIPE NOW")
+  expect game.play("skip; skip; skip").contains("Rex cheated Dot in week 1. Nobody cares any more.")
+  expect game.play("feuds").starts_with("Nobody has a score to settle.")
+}

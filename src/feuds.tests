@@ -1,0 +1,32 @@
+const cheated = Wrong { offender: :rex, victim: :dot, offense: :cheating, week: 1 }
+
+fn memory_of(wrongs: [Wrong]) -> Memory {
+  var remembered = Memory.new()
+  for wrong in wrongs { remembered.witness(wrong) }
+  remembered
+}
+
+test "a feud builds, ripens and fades" {
+  feud = Feud { wrongs: [cheated] }
+  expect feud.outlook(2) == "heat 8 this Sunday, building to 20 in week 3."
+  expect feud.outlook(3) == "heat 20 this Sunday, RIPE NOW."
+  expect feud.outlook(4) == "heat 13 this Sunday, and going stale."
+  expect feud.outlook(5) == "heat 6 this Sunday, and it's the last chance."
+}
+
+test "the outlook ends with the season" {
+  feud = Feud { wrongs: [Wrong { ..cheated, week: 11 }] }
+  expect feud.outlook(12) == "heat 8 this Sunday, and it's the last chance."
+}
+
+test "one pair's wrongs add up, and the hottest feud comes first" {
+  wrongs = [Wrong { ..cheated, victim: :pip }, cheated, Wrong { ..cheated, week: 2 }]
+  expect talk(memory_of(wrongs), 3) == """
+    People are talking about
+      Dot wants Rex: heat 28 this Sunday, building to 33 in week 4.
+        Rex cheated Dot in week 1 and cheated Dot in week 2.
+      Pip wants Rex: heat 20 this Sunday, RIPE NOW.
+        Rex cheated Pip in week 1.
+
+    """
+}
