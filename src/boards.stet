@@ -1,6 +1,6 @@
 // The lists that the promoter looks at between shows.
 import unicode
-import ./cast { Performer }
+import ./cast { Pair, Performer }
 import ./season { Season }
 
 pub fn roster(season: Season) -> Text {
@@ -9,7 +9,13 @@ pub fn roster(season: Season) -> Text {
     rows.push([performer.ring_name, performer.day_job, "*".repeat(season.crowd.fame_of(performer))])
   }
 
-  unicode.format_table(rows, [])
+  unicode.format_table(rows, []) + pairs("Allies in the ring", season.crowd.allies)
+}
+
+fn pairs(title: Str, list: [Pair]) -> Text {
+  if list.is_empty() { return "" }
+  names = list.map(pair => "{pair.first.first_name()} & {pair.second.first_name()}")
+  "{title}: {names.join(", ")}\n"
 }
 
 pub fn card(season: Season) -> Text {
@@ -23,6 +29,12 @@ pub fn card(season: Season) -> Text {
     text.add(
       "  {index + 1}. {bout.winner.ring_name} {bout.finish.verb} {bout.loser.ring_name}{billing}\n"
     )
+
+    if bout.run_in is some(run_in) {
+      text.add(
+        "     Run-in: {run_in.intruder.first_name()} {run_in.deed.verb} {run_in.target.first_name()}\n"
+      )
+    }
   }
 
   text

@@ -9,14 +9,34 @@ pub table Finish | verb: Str {
   squash         | "squashes"
 }
 
-pub data Bout { winner: Performer, loser: Performer, finish: Finish }
+pub table Deed | verb: Str {
+  attack       | "attacks"
+  save         | "saves"
+}
+
+// A surprise interruption, by someone who isn't in the match, aimed at someone who is.
+pub data RunIn { intruder: Performer, deed: Deed, target: Performer }
+
+pub data Bout { winner: Performer, loser: Performer, finish: Finish, run_in: RunIn? = none }
 
 pub fn Bout.has_wrestler(self, performer: Performer) -> Bool {
   @winner == performer or @loser == performer
 }
 
+// Whether they wrestle in this bout or interrupt it.
+pub fn Bout.involves(self, performer: Performer) -> Bool {
+  @has_wrestler(performer) or @run_in?.intruder == performer
+}
+
 // Why a change to the card makes no sense.
-pub type Mistake = own_opponent | already_wrestling(Performer) | card_full | no_such_match
+pub type Mistake =
+  | own_opponent
+  | already_wrestling(Performer)
+  | card_full
+  | no_such_match
+  | not_wrestling(Performer)
+  | own_match(Performer)
+  | no_run_in
 
 // The last bout is the main event.
 pub type Card { pub readonly bouts: List<Bout> = [] }
@@ -35,6 +55,8 @@ pub fn Card.has_wrestler(self, performer: Performer) -> Bool {
 
 pub fn Card.is_main_event(self, index: Int) -> Bool { index == @bouts.size - 1 }
 
+pub fn Card.run_in_count(self) -> Int { @bouts.count(bout => bout.run_in is not none) }
+
 pub fn Card.add(edit self, bout: Bout) {
   claim @bouts == if fails { old @bouts } else { old @bouts + [bout] }
 
@@ -45,6 +67,14 @@ pub fn Card.add(edit self, bout: Bout) {
   @bouts.push(bout)
 }
 
+// Adds the run-in to its target's match, in place of any that was there.
+pub fn Card.interrupt(edit self, run_in: RunIn) {
+  index = @bouts.find_where(bout => bout.has_wrestler(run_in.target))
+    else fail Mistake.not_wrestling(run_in.target)
+  if @bouts[index].has_wrestler(run_in.intruder) { fail Mistake.own_match(run_in.intruder) }
+  @bouts[index].run_in = run_in
+}
+
 // Matches are numbered from 1, as the promoter sees them.
 fn Card.index_of(self, number: Int) -> Int {
   if not 1 <= number <= @bouts.size { fail Mistake.no_such_match }
@@ -52,6 +82,12 @@ fn Card.index_of(self, number: Int) -> Int {
 }
 
 pub fn Card.cut(edit self, number: Int) { _ = @bouts.remove(@index_of(number)) }
+
+pub fn Card.cut_run_in(edit self, number: Int) {
+  index = @index_of(number)
+  if @bouts[index].run_in is none { fail Mistake.no_run_in }
+  @bouts[index].run_in = none
+}
 
 pub fn Card.make_main_event(edit self, number: Int) {
   bout = @bouts.remove(@index_of(number))

@@ -31,3 +31,26 @@ test "only a match that's on the card can be moved or cut" {
   expect card.cut(number) fails :no_such_match
   expect card.make_main_event(number) fails :no_such_match
 }
+
+test "a run-in joins its target's match, and replaces the one before" {
+  var card = card_of([opener, middle])
+  save = RunIn { intruder: :dot, deed: :save, target: :pip }
+  card.interrupt(RunIn { intruder: :vic, deed: :attack, target: :sal })
+  card.interrupt(save)
+  expect card.bouts == [opener, Bout { ..middle, run_in: save }]
+  card.cut_run_in(2)
+  expect card.bouts == [opener, middle]
+  expect card.cut_run_in(2) fails :no_run_in
+}
+
+test "a run-in needs someone else's match" {
+  var card = card_of([opener])
+  expect card.interrupt(RunIn { intruder: :dot, deed: :attack, target: :sal }) fails :not_wrestling(
+    :sal
+  )
+  expect card.interrupt(RunIn {
+    intruder: :dot,
+    deed: :attack,
+    target: each(:dot, :rex),
+  }) fails :own_match(:dot)
+}

@@ -1,6 +1,6 @@
 // Reads one line of the promoter's typing.
 import printf
-import ./card { Bout, Finish }
+import ./card { Bout, Deed, Finish, RunIn }
 import ./cast { Performer }
 import ./season { Booking }
 
@@ -19,6 +19,7 @@ pub fn parse(line: Str) -> Command {
     ["help"] | ["?"] => :help
     ["quit"] => :quit
     ["cut", word] => :book(:cut(parse_number(word)))
+    ["cut", "run-in", word] => :book(:cut_run_in(parse_number(word)))
     ["main", word] => :book(:main_event(parse_number(word)))
     [subject, verb, object] => :book(parse_sentence(subject, verb, object))
     else => fail Misread.unknown_command
@@ -27,6 +28,10 @@ pub fn parse(line: Str) -> Command {
 
 // Reads a line such as "dot beats rex".
 fn parse_sentence(subject: Str, verb: Str, object: Str) -> Booking {
+  if Deed.all.first_where(deed => deed.verb == verb) is some(deed) {
+    return :run_in(RunIn { intruder: parse_name(subject), deed, target: parse_name(object) })
+  }
+
   finish = Finish.all.first_where(finish => finish.verb == verb) else fail Misread.unknown_command
   :bout(Bout { winner: parse_name(subject), loser: parse_name(object), finish })
 }

@@ -3,6 +3,8 @@ expect parse("roster now") fails :unknown_command
 expect parse("Dot cheats REX") == :book(:bout(Bout { winner: :dot, loser: :rex, finish: :dirty }))
 expect parse("dot tickles rex") fails :unknown_command
 expect parse("dot beats hulk") fails :unknown_name("hulk")
+expect parse("sal saves pip") == :book(:run_in(RunIn { intruder: :sal, deed: :save, target: :pip }))
+expect parse("cut run-in 2") == :book(:cut_run_in(2))
 expect parse("cut 2") == :book(:cut(2))
 expect parse("main 1") == :book(:main_event(1))
 expect parse("cut 99999999999999999999") fails :not_a_number(_)

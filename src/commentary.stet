@@ -1,7 +1,7 @@
 // Tells the story of a show. It's given only what the audience saw.
 import ./card { Bout, max_bouts }
 import ./cast { Performer }
-import ./crowd { Night, Reaction }
+import ./crowd { Night, Reaction, Surprise }
 import ./layout { dollars, join_with_and }
 import ./memory { Wrong, total_heat }
 
@@ -37,6 +37,25 @@ const squashes: List<Text> = [
   "$A hits the $MOVE, sits down on $B, and eats a fan's hot dog during the count.",
 ]
 
+const ambushes: List<Text> = [
+  "Wait! The fire door bangs open, and $A lays out $B with a folding chair!",
+  "That's no popcorn seller! $A tears off the apron and gives $B the $MOVE!",
+  "$A crawls out from under the ring, and puts $B through the bake sale table!",
+  "The lights flicker. When they come back, $A is standing over $B with a snow shovel!",
+]
+
+const betrayals: List<Text> = [
+  "Here comes $A to help $B. They hug... and $A hits the $MOVE! BETRAYAL! A child throws a shoe.",
+  "$A raises $B's hand, smiles for the camera, and swings a chair. BETRAYAL! Nobody breathes.",
+]
+
+const saves: List<Text> = [
+  "It turns ugly after the bell, until $A charges down the aisle to stand by $B.",
+  "$B is cornered by a chair after the bell, when $A vaults the rail and snatches it away.",
+  "The fight starts up again, but $A arrives in work clothes and hauls $B to safety.",
+  "$B is about to go through the piano when $A throws a mop bucket and clears the ring.",
+]
+
 pub fn night(show: Night) -> Text {
   if show.reactions.is_empty() { return "The hall stays dark. A few regulars try the door.\n" }
   var text = "{show.attendance} people find a folding chair.\n"
@@ -44,6 +63,10 @@ pub fn night(show: Night) -> Text {
     billing = if index == show.reactions.size - 1 { "MAIN EVENT" } else { "MATCH {index + 1}" }
     text.add("\n{billing}: {poster(reaction.bout)}\n")
     for paragraph in action(reaction, show.week, index) { text.add("  {paragraph}\n") }
+  }
+
+  if show.is_overbooked() {
+    text.add("\nSo many surprises that none was one. People leave grumbling.\n")
   }
 
   text
@@ -61,7 +84,24 @@ fn action(reaction: Reaction, week: Int, index: Int) -> List<Text> {
   if reaction.is_rematch { paragraphs.push("\"We just saw this one!\" somebody yells.") }
   paragraphs.push(fill(script(bout, turn), bout.winner, bout.loser))
   if not reaction.settled.is_empty() { paragraphs.push(payoff(reaction, week)) }
+  if reaction.is_betrayal {
+    paragraphs.push("BETRAYAL! Those two were allies! A child throws a shoe.")
+  }
+
+  if bout.run_in is some(run_in) and reaction.surprise is some(surprise) {
+    paragraphs.push(fill(interruption(surprise, turn), run_in.intruder, run_in.target))
+  }
+
   paragraphs
+}
+
+fn interruption(surprise: Surprise, turn: Int) -> Text {
+  match surprise {
+    :ambush => pick(ambushes, turn)
+    :betrayal => pick(betrayals, turn)
+    :alliance => "{pick(saves, turn)} They leave as allies."
+    :suspicious => "$A runs in to help $B, who won't shake hands. There's a score to settle first."
+  }
 }
 
 fn payoff(reaction: Reaction, week: Int) -> Text {

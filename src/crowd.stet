@@ -1,19 +1,21 @@
 // The audience. All that it knows comes from the cards that it has watched.
 import ./calendar
-import ./card { Bout, Card, Finish }
+import ./card { Bout, Card, Finish, RunIn }
 import ./cast { Pair, Performer }
-import ./memory { Memory, Wrong, total_heat }
+import ./memory { Memory, Offense, Wrong, total_heat }
 
 const ticket_price = 5
 const diehards = 20  // These regulars come however bad the show gets.
 const rematch_weeks = 2
 const fans_lost_per_stale_wrong = 2
+const welcome_surprises = 2  // After this many in a night, the crowd groans.
 
 type Fame = Int where 1 <= it <= 9
 
 pub type Crowd {
   pub readonly regulars: Int = 60,
   pub readonly memory: Memory = Memory.new(),
+  pub readonly allies: List<Pair> = [],
   fame: [Fame; 8],
   last_met: Map<Pair, Int> = Map(),  // the week of each pair's latest match
 }
@@ -21,12 +23,17 @@ pub type Crowd {
 // When a bout goes on, and in front of how many.
 data Stage { week: Int, attendance: Int, has_top_billing: Bool }
 
+// What a run-in means to the crowd. It's suspicious when one enemy saves another.
+pub type Surprise = ambush | betrayal | alliance | suspicious
+
 // How the crowd took one bout.
 pub data Reaction {
   bout: Bout,
   is_rematch: Bool,
   settled: List<Wrong>,  // the wrongs that the winner avenged
   bonus: Int,            // in dollars
+  is_betrayal: Bool,     // The winner cheated an ally.
+  surprise: Surprise?,   // what the run-in meant
 }
 
 // A show, as it looked from the seats.
@@ -77,9 +84,9 @@ fn Crowd.watch_bout(edit self, bout: Bout, stage: Stage) -> Reaction {
   is_rematch = @last_met.get(pair) is some(met) and week - met <= rematch_weeks
   @last_met[pair] = week
 
-  var settled = List<Wrong>()
+  var settled = List<Wrong>(), is_betrayal = false
   if bout.finish is :dirty {
-    @memory.witness(Wrong { offender: bout.winner, victim: bout.loser, offense: :cheating, week })
+    is_betrayal = @witness(bout.winner, bout.loser, :cheating, week) is :betrayal
   } else {
     settled = @memory.avenge(bout.winner, bout.loser)
   }
@@ -87,7 +94,46 @@ fn Crowd.watch_bout(edit self, bout: Bout, stage: Stage) -> Reaction {
   if bout.finish is :squash or not settled.is_empty() { @change_fame(bout.winner, 1) }
   if bout.finish is :squash { @change_fame(bout.loser, -1) }
   bonus = revenge_bonus(total_heat(settled, week), bout.finish, stage)
-  Reaction { bout, is_rematch: is_rematch and settled.is_empty(), settled, bonus }
+  surprise = bout.run_in.map(run_in => @watch_run_in(run_in, week))
+  Reaction {
+    bout,
+    is_rematch: is_rematch and settled.is_empty(),
+    settled,
+    bonus,
+    is_betrayal,
+    surprise,
+  }
+}
+
+fn Crowd.watch_run_in(edit self, run_in: RunIn, week: Int) -> Surprise {
+  match run_in.deed {
+    :attack => {
+      offense = @witness(run_in.intruder, run_in.target, :ambush, week)
+      if offense is :betrayal { :betrayal } else { :ambush }
+    }
+    :save => {
+      pair = Pair.of(run_in.intruder, run_in.target)
+      if @memory.has_feud(pair) { return :suspicious }
+      @allies.push_unique(pair)
+      :alliance
+    }
+  }
+}
+
+// Remembers a wrong, and returns what the crowd calls it. Any wrong done to an ally is a betrayal,
+// and ends the alliance.
+fn Crowd.witness(
+  edit self,
+  offender: Performer,
+  victim: Performer,
+  act: Offense,
+  week: Int,
+) -> Offense {
+  pair = Pair.of(offender, victim)
+  offense: Offense = if @allies.has(pair) { :betrayal } else { act }
+  @allies.retain(each => each != pair)
+  @memory.witness(Wrong { offender, victim, offense, week })
+  offense
 }
 
 // The hat goes round, and everyone puts in four cents for each point of heat. A squash gets half
@@ -103,8 +149,14 @@ fn Reaction.excitement(self, week: Int) -> Int {
   if @is_rematch { -2 } else { 2 + total_heat(@settled, week) / 4 }
 }
 
+fn Night.surprise_count(self) -> Int { @reactions.count(reaction => reaction.surprise is not none) }
+
+pub fn Night.is_overbooked(self) -> Bool { @surprise_count() > welcome_surprises }
+
 fn Night.excitement(self) -> Int {
+  surprises = if @is_overbooked() { -3 } else { 2 * @surprise_count() }
   @reactions.sum(reaction => reaction.excitement(@week))
+    + surprises
     - fans_lost_per_stale_wrong * @gone_stale.size
 }
 

@@ -81,3 +81,53 @@ test "the crowd gives up on a wrong that's left too long" {
   expect crowd.see(5, []).gone_stale.size == 1
   expect crowd.see(6, [dot_beats_rex]).bonus() == 0
 }
+
+const sal_attacks_dot = Bout {
+  ..dot_beats_rex,
+  run_in: RunIn { intruder: :sal, deed: :attack, target: :dot },
+}
+
+const sal_saves_dot = Bout {
+  ..dot_beats_rex,
+  run_in: RunIn { intruder: :sal, deed: :save, target: :dot },
+}
+
+test "an attack by a stranger is an ambush" {
+  var crowd = Crowd.new()
+  expect crowd.see(1, [sal_attacks_dot]).reactions[0].surprise == :ambush
+  expect crowd.memory.open == [Wrong { offender: :sal, victim: :dot, offense: :ambush, week: 1 }]
+}
+
+test "any wrong done to an ally is a betrayal, and ends the alliance" {
+  var crowd = Crowd.new()
+  _ = crowd.see(1, [sal_saves_dot])
+  expect crowd.allies == [Pair.of(:dot, :sal)]
+  _ = crowd.see(2, [each(sal_attacks_dot, Bout { winner: :sal, loser: :dot, finish: :dirty })])
+  expect crowd.memory.open == [Wrong { offender: :sal, victim: :dot, offense: :betrayal, week: 2 }]
+  expect crowd.see(3, [sal_attacks_dot]).reactions[0].surprise == :ambush
+}
+
+test "a save makes no allies of two who have a score to settle" {
+  var crowd = Crowd.new()
+  _ = crowd.see(1, [sal_attacks_dot])
+  expect crowd.see(2, [sal_saves_dot]).reactions[0].surprise == :suspicious
+  expect crowd.allies.is_empty()
+}
+
+test "a third surprise spoils the night" {
+  bouts = [
+    sal_saves_dot,
+    Bout { ..sal_beats_pip, run_in: RunIn { intruder: :dot, deed: :save, target: :pip } },
+    Bout {
+      winner: :vic,
+      loser: :june,
+      finish: :clean,
+      run_in: RunIn { intruder: :otis, deed: :save, target: :vic },
+    },
+  ]
+
+  var crowd = Crowd.new()
+  count = each(2, 3)
+  expect crowd.see(1, bouts[..count]).is_overbooked() == (count == 3)
+  expect crowd.regulars == if count == 3 { 55 } else { 60 }
+}

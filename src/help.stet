@@ -16,8 +16,11 @@ pub const commands = """
     dot beats rex       a clean win
     dot cheats rex      a dirty win
     dot squashes rex    a humiliating win
+    sal attacks dot     a run-in: Sal jumps Dot during Dot's match
+    sal saves dot       a run-in: Sal comes to help, and they become allies
     main 1              make match 1 the main event
     cut 1               take match 1 off the card
+    cut run-in 1        keep match 1, but drop its run-in
   Run the week
     bell                put on the show
     skip                leave the hall dark this Sunday

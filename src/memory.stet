@@ -1,9 +1,11 @@
 // What the crowd remembers: who wronged whom, and which scores are still to be settled.
-import ./cast { Performer }
+import ./cast { Pair, Performer }
 
 // A worse wrong is worth more at its peak, and takes more weeks to get there.
 pub table Offense | peak_heat: Int | weeks_to_ripen: Int | verb: Str {
   cheating        | 20             | 2                   | "cheated"
+  ambush          | 30             | 3                   | "ambushed"
+  betrayal        | 60             | 4                   | "betrayed"
 }
 
 const weeks_to_fade = 3
@@ -59,6 +61,10 @@ pub fn Memory.witness(edit self, wrong: Wrong) {
 
 pub fn Memory.owed(self, victim: Performer, offender: Performer) -> List<Wrong> {
   @open.filter(wrong => wrong.victim == victim and wrong.offender == offender)
+}
+
+pub fn Memory.has_feud(self, pair: Pair) -> Bool {
+  @open.any(wrong => Pair.of(wrong.offender, wrong.victim) == pair)
 }
 
 // Settles all that the offender owes the victim, and returns those wrongs.

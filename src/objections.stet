@@ -7,5 +7,10 @@ pub fn mistake(reason: Mistake) -> Text {
     :already_wrestling(performer) => "{performer.first_name()} already has a match this Sunday."
     :card_full => "There's only time for {max_bouts} matches. Cut one first."
     :no_such_match => "No match on the card has that number."
+    :not_wrestling(performer) =>
+      "{performer.first_name()} has no match to interrupt. Book one first."
+    :own_match(performer) =>
+      "{performer.first_name()} is in that match, so it would surprise nobody."
+    :no_run_in => "That match has no run-in."
   }
 }

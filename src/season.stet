@@ -1,14 +1,15 @@
 // One game. Every change to it goes through the methods here.
 import ./calendar { last_week }
-import ./card { Bout, Card }
+import ./card { Bout, Card, RunIn }
 import ./crowd { Crowd, Night }
 
 pub const roof_price = 6000
 const rent = 200
 const match_fee = 30  // for each wrestler
+const run_in_fee = 20
 
 // A change to Sunday's card.
-pub type Booking = bout(Bout) | cut(Int) | main_event(Int)
+pub type Booking = bout(Bout) | run_in(RunIn) | cut(Int) | cut_run_in(Int) | main_event(Int)
 
 pub type Season {
   pub readonly week: Int = 1,
@@ -30,7 +31,9 @@ pub fn Season.book(edit self, booking: Booking) {
 
   match booking {
     :bout(bout) => @card.add(bout)
+    :run_in(run_in) => @card.interrupt(run_in)
     :cut(number) => @card.cut(number)
+    :cut_run_in(number) => @card.cut_run_in(number)
     :main_event(number) => @card.make_main_event(number)
   }
 }
@@ -47,4 +50,6 @@ pub fn Season.ring_bell(edit self) -> Report {
   report
 }
 
-fn costs_of(card: Card) -> Int { rent + 2 * match_fee * card.bouts.size }
+fn costs_of(card: Card) -> Int {
+  rent + 2 * match_fee * card.bouts.size + run_in_fee * card.run_in_count()
+}

@@ -47,3 +47,12 @@ test "the talk of the town follows each show, until it goes stale" {
   expect game.play("skip; skip; skip").contains("Rex cheated Dot in week 1. Nobody cares any more.")
   expect game.play("feuds").starts_with("Nobody has a score to settle.")
 }
+
+test "a save sets up a betrayal" {
+  var game = Session.new()
+  expect game.play("rex beats dot; sal saves dot").contains("Run-in: Sal saves Dot")
+  expect game.play("bell; roster").contains("Allies in the ring: Dot & Sal")
+  night = game.play("dot beats pip; sal attacks dot; bell")
+  expect night.contains("BETRAYAL!") and night.contains("building to 60 in week 6.")
+  expect night.contains("Rent and pay   -$280")
+}
