@@ -1,15 +1,32 @@
 // The lists that the promoter looks at between shows.
 import unicode
+import ./backstage { Condition }
 import ./cast { Pair, Performer }
 import ./season { Season }
 
 pub fn roster(season: Season) -> Text {
-  var rows: List<List<Text>> = [["Performer", "Day job", "Fame"]]
+  var rows: List<List<Text>> = [["Performer", "Day job", "Fame", "Body"]]
   for performer in Performer.all {
-    rows.push([performer.ring_name, performer.day_job, "*".repeat(season.crowd.fame_of(performer))])
+    condition = season.backstage.condition(performer)
+    rows.push([
+      performer.ring_name,
+      performer.day_job,
+      "*".repeat(season.crowd.fame_of(performer)),
+      body(condition),
+    ])
   }
 
   unicode.format_table(rows, []) + pairs("Allies in the ring", season.crowd.allies)
+}
+
+fn body(condition: Condition) -> Text {
+  if condition.sundays_out > 0 { return "OUT for {condition.sundays_out}" }
+  match condition.wear {
+    0 => "fresh"
+    1..=2 => "fine"
+    3..=4 => "sore"
+    else => "battered"
+  }
 }
 
 fn pairs(title: Str, list: [Pair]) -> Text {

@@ -1,4 +1,5 @@
 // Says why a booking was turned down.
+import ./backstage { Refusal }
 import ./card { Mistake, max_bouts }
 
 pub fn mistake(reason: Mistake) -> Text {
@@ -12,5 +13,12 @@ pub fn mistake(reason: Mistake) -> Text {
     :own_match(performer) =>
       "{performer.first_name()} is in that match, so it would surprise nobody."
     :no_run_in => "That match has no run-in."
+  }
+}
+
+pub fn refusal(reason: Refusal) -> Text {
+  match reason {
+    :injured(who, sundays_out) =>
+      "{who.first_name()} is injured, and out for {sundays_out.with_noun("Sunday", "Sundays")}."
   }
 }

@@ -1,5 +1,6 @@
 // What the promoter reads after a show, and at the end of the season.
 import unicode
+import ./backstage { Injury }
 import ./calendar { last_week }
 import ./commentary
 import ./layout { dollars }
@@ -15,7 +16,18 @@ pub fn sunday(report: Report) -> Text {
 }
 
 fn news(report: Report) -> List<Text> {
-  report.night.gone_stale.map(wrong => "{commentary.grievance([wrong])} Nobody cares any more.")
+  report.aftermath.injuries.map(injury => diagnosis(injury, report.night.week))
+    + report.aftermath.recovered.map(who => "{who.first_name()} is cleared to wrestle.")
+    + report.night.gone_stale.map(wrong => "{commentary.grievance([wrong])} Nobody cares any more.")
+}
+
+const ailments: List<Text> = [
+  "a bad knee", "a sprained wrist", "a cracked rib", "a stiff neck", "a twisted ankle",
+]
+
+fn diagnosis(injury: Injury, week: Int) -> Text {
+  ailment = ailments[(week + Int(injury.who)) % ailments.size]
+  "INJURY: {injury.who.first_name()} has {ailment}, and is out for {injury.sundays_out.with_noun("Sunday", "Sundays")}."
 }
 
 fn gate(report: Report) -> Text {

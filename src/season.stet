@@ -1,4 +1,5 @@
 // One game. Every change to it goes through the methods here.
+import ./backstage { Aftermath, Backstage }
 import ./calendar { last_week }
 import ./card { Bout, Card, RunIn }
 import ./crowd { Crowd, Night }
@@ -16,12 +17,19 @@ pub type Season {
   pub readonly fund: Int = 0,  // in dollars, and negative while the show is in debt
   pub readonly card: Card = Card.new(),
   pub readonly crowd: Crowd = Crowd.new(),
+  pub readonly backstage: Backstage,
 }
+  // Nobody who's injured is on the card.
+  claim every bout in @card.bouts {
+    @backstage.condition(bout.winner).sundays_out == 0
+      and @backstage.condition(bout.loser).sundays_out == 0
+      and if bout.run_in is some(run_in) { @backstage.condition(run_in.intruder).sundays_out == 0 }
+  }
 
 // All that came of one Sunday.
-pub data Report { night: Night, costs: Int }
+pub data Report { night: Night, costs: Int, aftermath: Aftermath }
 
-pub fn Season.new() -> Season { Season {} }
+pub fn Season.new(seed: Int) -> Season { Season { backstage: Backstage.new(seed) } }
 
 pub fn Season.is_over(self) -> Bool { @week > last_week }
 
@@ -30,8 +38,14 @@ pub fn Season.book(edit self, booking: Booking) {
   claim if fails { identical(self, old self) }
 
   match booking {
-    :bout(bout) => @card.add(bout)
-    :run_in(run_in) => @card.interrupt(run_in)
+    :bout(bout) => {
+      @backstage.require_consent(bout)
+      @card.add(bout)
+    }
+    :run_in(run_in) => {
+      @backstage.require_fit(run_in.intruder)
+      @card.interrupt(run_in)
+    }
     :cut(number) => @card.cut(number)
     :cut_run_in(number) => @card.cut_run_in(number)
     :main_event(number) => @card.make_main_event(number)
@@ -44,7 +58,7 @@ pub fn Season.ring_bell(edit self) -> Report {
 
   card = replace(edit @card, Card.new())
   night = @crowd.watch(card, @week)
-  report = Report { night, costs: costs_of(card) }
+  report = Report { night, costs: costs_of(card), aftermath: @backstage.work(card) }
   @fund += night.gate() - report.costs
   @week += 1
   report

@@ -1,5 +1,7 @@
 // Answers each line that the promoter types.
+import ./backstage { Refusal }
 import ./boards
+import ./card { Mistake }
 import ./command
 import ./feuds
 import ./help
@@ -9,7 +11,7 @@ import ./season { Booking, Season }
 
 pub type Session { season: Season, pub readonly is_over: Bool = false }
 
-pub fn Session.new() -> Session { Session { season: Season.new() } }
+pub fn Session.new(seed: Int) -> Session { Session { season: Season.new(seed) } }
 
 pub fn Session.opening(self) -> Text {
   "{help.welcome()}\n\n{boards.roster(@season)}\n{reports.standing(@season)}"
@@ -34,7 +36,13 @@ pub fn Session.answer(edit self, line: Str) -> Text {
 }
 
 fn Session.book(edit self, booking: Booking) -> Text {
-  @season.book(booking) catch reason { return objections.mistake(reason) }
+  @season.book(booking) catch reason {
+    return match reason {
+      Mistake(mistake) => objections.mistake(mistake)
+      Refusal(refusal) => objections.refusal(refusal)
+    }
+  }
+
   boards.card(@season)
 }
 

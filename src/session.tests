@@ -6,7 +6,7 @@ fn Session.play(edit self, lines: Str) -> Text {
 }
 
 fn last_answer(lines: Str) -> Text {
-  var game = Session.new()
+  var game = Session.new(1)
   game.play(lines)
 }
 
@@ -25,7 +25,7 @@ expect last_answer("bell") == "There's no show yet. Book a match, or skip the we
 expect last_answer("dot beats rex; skip") == "You have matches booked. Cut them first."
 
 test "a show prints its action and its gate, and clears the card" {
-  var game = Session.new()
+  var game = Session.new(1)
   answer = game.play("rex beats dot; bell")
   expect answer.contains("MAIN EVENT: Dot Postal vs. Rex Platinum")
   expect answer.contains("Rex has just enough left for the Repossession, and Dot stays down.")
@@ -34,14 +34,14 @@ test "a show prints its action and its gate, and clears the card" {
 }
 
 test "a dark hall still owes rent, and the season ends after twelve Sundays" {
-  var game = Session.new()
+  var game = Session.new(1)
   for _ in 0..11 { _ = game.play("skip") }
   expect not game.is_over
   expect game.play("skip").contains("The roof fund stands at -$2,400.") and game.is_over
 }
 
 test "the talk of the town follows each show, until it goes stale" {
-  var game = Session.new()
+  var game = Session.new(1)
   expect game.play("rex cheats dot; bell").contains("Dot wants Rex: heat 8 this Sunday")
   expect game.play("skip; feuds").contains("RIPE NOW")
   expect game.play("skip; skip; skip").contains("Rex cheated Dot in week 1. Nobody cares any more.")
@@ -49,7 +49,7 @@ test "the talk of the town follows each show, until it goes stale" {
 }
 
 test "a save sets up a betrayal" {
-  var game = Session.new()
+  var game = Session.new(1)
   expect game.play("rex beats dot; sal saves dot").contains("Run-in: Sal saves Dot")
   expect game.play("bell; roster").contains("Allies in the ring: Dot & Sal")
   night = game.play("dot beats pip; sal attacks dot; bell")
