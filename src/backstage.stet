@@ -1,18 +1,24 @@
 // How things really stand behind the curtain. The crowd's module never sees any of this.
 import random
 import ./card { Bout, Card }
-import ./cast { Performer }
+import ./cast { Pair, Performer }
+import ./crowd { Crowd }
 
 const injury_percent_per_wear = 3
 const wear_healed_by_rest = 3
 const longest_injury = 3  // in Sundays
+const max_goodwill = 6
+const friendship_count = 3
 
-pub data Condition { wear: Size = 0, sundays_out: Size = 0 }
+// Goodwill is how much of a blow to their pride they'll take for the sake of the show.
+pub data Condition { goodwill: Size, wear: Size = 0, sundays_out: Size = 0 }
 
-pub type Backstage { conditions: [Condition; 8], rng: random.Rng }
+pub type Backstage { conditions: [Condition; 8], pub readonly friends: List<Pair>, rng: random.Rng }
 
 // Why a performer can't or won't do what's written.
-pub type Refusal = injured(who: Performer, sundays_out: Int)
+pub type Refusal =
+  | injured(who: Performer, sundays_out: Int)
+  | too_proud(bout: Bout, sting: Int, goodwill: Int)
 
 pub data Injury { who: Performer, sundays_out: Int }
 
@@ -20,41 +26,74 @@ pub data Injury { who: Performer, sundays_out: Int }
 pub data Aftermath { injuries: List<Injury> = [], recovered: List<Performer> = [] }
 
 pub fn Backstage.new(seed: Int) -> Backstage {
-  Backstage { conditions: [Condition {}; 8], rng: random.new(seed) }
+  var rng = random.new(seed), conditions = [Condition { goodwill: 0 }; 8]
+  for who in Performer.all { conditions[Int(who)].goodwill = who.humility }
+  chosen = rng.sample(Performer.all, 2 * friendship_count)
+  friends = chosen.chunks(2).map(two => Pair.of(two[0], two[1]))
+  Backstage { conditions, friends, rng }
 }
 
 pub fn Backstage.condition(self, who: Performer) -> Condition { @conditions[Int(who)] }
 
-pub fn Backstage.require_fit(self, who: Performer) {
+pub fn Backstage.is_between_friends(self, bout: Bout) -> Bool {
+  @friends.has(Pair.of(bout.winner, bout.loser))
+}
+
+// What a loss costs in goodwill. Being cheated is a good excuse, losing to a smaller name is worse,
+// and anyone will lose to a real friend for nothing.
+pub fn Backstage.sting(self, bout: Bout, crowd: Crowd) -> Int {
+  if @is_between_friends(bout) { return 0 }
+  upset = if crowd.fame_of(bout.winner) < crowd.fame_of(bout.loser) { 1 } else { 0 }
+  upset + match bout.finish {
+    :dirty => 1
+    :clean => 2
+    :squash => 4
+  }
+}
+
+fn Backstage.require_fit(self, who: Performer) {
   sundays_out = @condition(who).sundays_out
   if sundays_out > 0 { fail Refusal.injured(who, sundays_out) }
 }
 
-pub fn Backstage.require_consent(self, bout: Bout) {
+pub fn Backstage.require_consent(self, bout: Bout, crowd: Crowd) {
   @require_fit(bout.winner)
   @require_fit(bout.loser)
   if bout.run_in is some(run_in) { @require_fit(run_in.intruder) }
+  sting = @sting(bout, crowd)
+  goodwill = @condition(bout.loser).goodwill
+  if sting > goodwill { fail Refusal.too_proud(bout, sting, goodwill) }
 }
 
-// Everyone finishes the show. Injuries come to light afterward, in the locker room.
-pub fn Backstage.work(edit self, card: Card) -> Aftermath {
+// Works a card that everyone has consented to. `crowd` is as it was when they did. They all finish
+// the show, and injuries come to light afterward.
+pub fn Backstage.work(edit self, card: Card, crowd: Crowd) -> Aftermath {
+  for bout in card.bouts { @settle_pride(bout, crowd) }
   var aftermath = Aftermath {}
   for who in Performer.all {
     if card.bouts.first_where(bout => bout.has_wrestler(who)) is some(bout) {
       if @wrestle(who, bout) is some(injury) { aftermath.injuries.push(injury) }
     } else if not card.bouts.any(bout => bout.involves(who)) {
       if @condition(who).sundays_out == 1 { aftermath.recovered.push(who) }
-      @conditions[Int(who)].rest()
+      @conditions[Int(who)].rest(who)
     }
   }
 
   aftermath
 }
 
+fn Backstage.settle_pride(edit self, bout: Bout, crowd: Crowd) {
+  sting = @sting(bout, crowd)
+  @conditions[Int(bout.loser)].goodwill -= sting
+  edit winner = @conditions[Int(bout.winner)]
+  winner.goodwill = min(winner.goodwill + 1, max_goodwill)
+}
+
 fn Backstage.wrestle(edit self, who: Performer, bout: Bout) -> Injury? {
+  odds = if @is_between_friends(bout) { 200 } else { 100 }  // Friends look after each other.
   edit condition = @conditions[Int(who)]
   condition.wear += wear_from(bout, who)
-  if @rng.below(100) >= condition.wear * injury_percent_per_wear { return none }
+  if @rng.below(odds) >= condition.wear * injury_percent_per_wear { return none }
   condition.sundays_out = @rng.between(1, longest_injury)
   Injury { who, sundays_out: condition.sundays_out }
 }
@@ -66,7 +105,8 @@ fn wear_from(bout: Bout, who: Performer) -> Int {
   wear
 }
 
-fn Condition.rest(edit self) {
+fn Condition.rest(edit self, who: Performer) {
+  if @goodwill < who.humility { @goodwill += 1 }
   @wear = max(@wear - wear_healed_by_rest, 0)
   if @sundays_out > 0 { @sundays_out -= 1 }
 }

@@ -1,11 +1,11 @@
-import ./card { RunIn }
+import ./card { Finish, RunIn }
 
 const dot_beats_rex = Bout { winner: :dot, loser: :rex, finish: :clean }
 
 fn Backstage.run(edit self, bouts: [Bout]) -> Aftermath {
   var card = Card.new()
   for bout in bouts { card.add(bout) }
-  @work(card)
+  @work(card, Crowd.new())
 }
 
 test "an injured performer can't win, lose or run in" {
@@ -13,12 +13,13 @@ test "an injured performer can't win, lose or run in" {
   who: Performer = each(:dot, :rex, :sal)
   locker_room.conditions[Int(who)].sundays_out = 2
   bout = Bout { ..dot_beats_rex, run_in: RunIn { intruder: :sal, deed: :save, target: :rex } }
-  expect locker_room.require_consent(bout) fails :injured(who, 2)
+  expect locker_room.require_consent(bout, Crowd.new()) fails :injured(who, 2)
 }
 
 test "an injury lasts just as many Sundays as the doctor said" (seed: Int) {
   var locker_room = Backstage.new(seed)
-  locker_room.conditions[Int(Performer.dot)].wear = 40  // enough to be sure of an injury
+  locker_room.conditions[Int(Performer.rex)].goodwill = 6
+  locker_room.conditions[Int(Performer.dot)].wear = 70  // enough to be sure of an injury
   injury = locker_room.run([dot_beats_rex]).injuries[0]
   expect injury.who == :dot and 1 <= injury.sundays_out <= 3
   for left in reverse 1..=injury.sundays_out {
@@ -33,8 +34,51 @@ test "beatings add wear, and only a whole night off heals it" {
   var locker_room = Backstage.new(1)
   locker_room.conditions[Int(Performer.sal)].wear = 4
   locker_room.conditions[Int(Performer.pip)].wear = 4
+  locker_room.conditions[Int(Performer.rex)].goodwill = 6
   attack = RunIn { intruder: :sal, deed: :attack, target: :rex }
   _ = locker_room.run([Bout { ..dot_beats_rex, finish: :squash, run_in: attack }])
   expect [Performer.dot, :rex, :sal, :pip].map(who => locker_room.condition(who).wear)
     == [1, 3, 4, 1]
+}
+
+fn among_strangers() -> Backstage { Backstage { ..Backstage.new(1), friends: [] } }
+
+test "a loss stings by its finish, and more against a smaller name" {
+  (finish, sting) = each((Finish.dirty, 1), (Finish.clean, 2), (Finish.squash, 4))
+  expect among_strangers().sting(Bout { winner: :sal, loser: :rex, finish }, Crowd.new()) == sting
+  expect among_strangers().sting(Bout { winner: :dot, loser: :rex, finish }, Crowd.new())
+    == sting + 1
+}
+
+test "a proud performer has to be given a win first" {
+  var locker_room = among_strangers()
+  expect locker_room.require_consent(dot_beats_rex, Crowd.new()) fails :too_proud(
+    dot_beats_rex,
+    3,
+    2,
+  )
+  _ = locker_room.run([Bout { winner: :rex, loser: :pip, finish: :clean }])
+  locker_room.require_consent(dot_beats_rex, Crowd.new())
+  _ = locker_room.run([dot_beats_rex])
+  expect locker_room.condition(:rex).goodwill == 0
+}
+
+test "rest brings goodwill back to where it began, and no further" {
+  var locker_room = among_strangers()
+  locker_room.conditions[Int(Performer.rex)].goodwill = 0
+  for goodwill in [1, 2, 2] {
+    _ = locker_room.run([])
+    expect locker_room.condition(:rex).goodwill == goodwill
+  }
+}
+
+test "anyone will be squashed by a real friend" {
+  var locker_room = Backstage { ..Backstage.new(1), friends: [Pair.of(:rex, :pip)] }
+  locker_room.conditions[Int(Performer.rex)].goodwill = 0
+  locker_room.require_consent(Bout { winner: :pip, loser: :rex, finish: :squash }, Crowd.new())
+}
+
+test "six different people make up the friendships" (seed: Int) {
+  friends = Backstage.new(seed).friends
+  expect Set.of(friends.map(pair => pair.first) + friends.map(pair => pair.second)).size == 6
 }

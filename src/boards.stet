@@ -5,7 +5,7 @@ import ./cast { Pair, Performer }
 import ./season { Season }
 
 pub fn roster(season: Season) -> Text {
-  var rows: List<List<Text>> = [["Performer", "Day job", "Fame", "Body"]]
+  var rows: List<List<Text>> = [["Performer", "Day job", "Fame", "Body", "Goodwill"]]
   for performer in Performer.all {
     condition = season.backstage.condition(performer)
     rows.push([
@@ -13,10 +13,13 @@ pub fn roster(season: Season) -> Text {
       performer.day_job,
       "*".repeat(season.crowd.fame_of(performer)),
       body(condition),
+      "{condition.goodwill}",
     ])
   }
 
-  unicode.format_table(rows, []) + pairs("Allies in the ring", season.crowd.allies)
+  unicode.format_table(rows, [])
+    + pairs("Friends in real life", season.backstage.friends)
+    + pairs("Allies in the ring", season.crowd.allies)
 }
 
 fn body(condition: Condition) -> Text {
@@ -37,7 +40,7 @@ fn pairs(title: Str, list: [Pair]) -> Text {
 
 pub fn card(season: Season) -> Text {
   if season.card.bouts.is_empty() {
-    return "The card is empty. Book a match, as in: dot beats rex"
+    return "The card is empty. Book a match, as in: rex beats dot"
   }
 
   var text = "Sunday's card\n"

@@ -1,14 +1,16 @@
-// The eight neighbors who wrestle on Sundays. A case's name is what the promoter types.
+// The eight neighbors who wrestle on Sundays. A case's name is what the promoter types. Humility is
+// the goodwill that they start with, and get back to by resting.
 
-pub table Performer | ring_name: Str | day_job: Str    | finisher: Str      | first_fame: Int {
-  dot               | "Dot Postal"   | "mail carrier"  | "Return to Sender" | 4
-  june              | "June Bug"     | "bus driver"    | "Last Stop"        | 3
-  mona              | "Mona Molar"   | "dentist"       | "Root Canal"       | 3
-  otis              | "Otis Overdue" | "librarian"     | "Late Fee"         | 2
-  pip               | "Pip the Kid"  | "grocery clerk" | "Double Bagger"    | 1
-  rex               | "Rex Platinum" | "car dealer"    | "Repossession"     | 5
-  sal               | "Sal Salami"   | "butcher"       | "Meat Grinder"     | 5
-  vic               | "Vic Voltage"  | "electrician"   | "Blackout"         | 2
+pub table Performer | ring_name: Str | day_job: Str | finisher: Str | first_fame: Int
+    | humility: Int {
+  dot  | "Dot Postal"   | "mail carrier"  | "Return to Sender" | 4 | 3
+  june | "June Bug"     | "bus driver"    | "Last Stop"        | 3 | 4
+  mona | "Mona Molar"   | "dentist"       | "Root Canal"       | 3 | 3
+  otis | "Otis Overdue" | "librarian"     | "Late Fee"         | 2 | 5
+  pip  | "Pip the Kid"  | "grocery clerk" | "Double Bagger"    | 1 | 6
+  rex  | "Rex Platinum" | "car dealer"    | "Repossession"     | 5 | 2
+  sal  | "Sal Salami"   | "butcher"       | "Meat Grinder"     | 5 | 3
+  vic  | "Vic Voltage"  | "electrician"   | "Blackout"         | 2 | 4
 }
 
 pub fn Performer.first_name(self) -> Str { @ring_name.cut(' ').0 }

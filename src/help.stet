@@ -13,9 +13,9 @@ pub fn welcome() -> Text {
 
 pub const commands = """
   Write Sunday's card, using first names
-    dot beats rex       a clean win
-    dot cheats rex      a dirty win
-    dot squashes rex    a humiliating win
+    rex beats dot       a clean win
+    rex cheats dot      a dirty win
+    rex squashes pip    a humiliating win
     sal attacks dot     a run-in: Sal jumps Dot during Dot's match
     sal saves dot       a run-in: Sal comes to help, and they become allies
     main 1              make match 1 the main event

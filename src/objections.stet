@@ -1,6 +1,7 @@
 // Says why a booking was turned down.
 import ./backstage { Refusal }
 import ./card { Mistake, max_bouts }
+import ./cast { Performer }
 
 pub fn mistake(reason: Mistake) -> Text {
   match reason {
@@ -20,5 +21,17 @@ pub fn refusal(reason: Refusal) -> Text {
   match reason {
     :injured(who, sundays_out) =>
       "{who.first_name()} is injured, and out for {sundays_out.with_noun("Sunday", "Sundays")}."
+    :too_proud(bout, sting, goodwill) => "{bout.loser.first_name()} refuses. \"{excuse(bout.loser)}\"\nThat loss costs {sting} goodwill, and {bout.loser.first_name()} has {goodwill}. Wins earn it back, and a gentler finish costs less."
   }
+}
+
+table excuse(who: Performer) -> Str {
+  :dot  => "I have to face these people at their doors on Monday."
+  :june => "Forty children would bring it up on the bus."
+  :mona => "Would you let a loser near your teeth?"
+  :otis => "I have been quiet about this for long enough."
+  :pip  => "My grandma's coming this week. Please, not again."
+  :rex  => "My face is on a bench. Faces on benches don't lose like that."
+  :sal  => "Nobody buys a brisket from a pushover."
+  :vic  => "Remind me who keeps the lights on in this place?"
 }

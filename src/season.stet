@@ -25,6 +25,10 @@ pub type Season {
       and @backstage.condition(bout.loser).sundays_out == 0
       and if bout.run_in is some(run_in) { @backstage.condition(run_in.intruder).sundays_out == 0 }
   }
+  // Nobody is booked for a loss that their pride won't bear.
+  claim every bout in @card.bouts {
+    @backstage.sting(bout, @crowd) <= @backstage.condition(bout.loser).goodwill
+  }
 
 // All that came of one Sunday.
 pub data Report { night: Night, costs: Int, aftermath: Aftermath }
@@ -37,19 +41,17 @@ pub fn Season.book(edit self, booking: Booking) {
   // A booking that's turned down changes nothing.
   claim if fails { identical(self, old self) }
 
+  var draft = copy @card
   match booking {
-    :bout(bout) => {
-      @backstage.require_consent(bout)
-      @card.add(bout)
-    }
-    :run_in(run_in) => {
-      @backstage.require_fit(run_in.intruder)
-      @card.interrupt(run_in)
-    }
-    :cut(number) => @card.cut(number)
-    :cut_run_in(number) => @card.cut_run_in(number)
-    :main_event(number) => @card.make_main_event(number)
+    :bout(bout) => draft.add(bout)
+    :run_in(run_in) => draft.interrupt(run_in)
+    :cut(number) => draft.cut(number)
+    :cut_run_in(number) => draft.cut_run_in(number)
+    :main_event(number) => draft.make_main_event(number)
   }
+
+  for bout in draft.bouts { @backstage.require_consent(bout, @crowd) }
+  @card = draft
 }
 
 // Puts on the show, and moves to the next week. With an empty card, the hall stays dark.
@@ -57,8 +59,9 @@ pub fn Season.ring_bell(edit self) -> Report {
   require not @is_over()
 
   card = replace(edit @card, Card.new())
+  aftermath = @backstage.work(card, @crowd)
   night = @crowd.watch(card, @week)
-  report = Report { night, costs: costs_of(card), aftermath: @backstage.work(card) }
+  report = Report { night, costs: costs_of(card), aftermath }
   @fund += night.gate() - report.costs
   @week += 1
   report

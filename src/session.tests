@@ -11,18 +11,18 @@ fn last_answer(lines: Str) -> Text {
 }
 
 test "each booking shows the card" {
-  expect last_answer("dot beats rex; sal squashes pip; main 1") == """
+  expect last_answer("rex beats dot; sal squashes pip; main 1") == """
     Sunday's card
       1. Sal Salami squashes Pip the Kid
-      2. Dot Postal beats Rex Platinum (main event)
+      2. Rex Platinum beats Dot Postal (main event)
 
     """
 }
 
-expect last_answer("dot beats rex; rex beats sal") == "Rex already has a match this Sunday."
-expect last_answer("dot beats rex; cut 1").starts_with("The card is empty.")
+expect last_answer("rex beats dot; rex beats sal") == "Rex already has a match this Sunday."
+expect last_answer("rex beats dot; cut 1").starts_with("The card is empty.")
 expect last_answer("bell") == "There's no show yet. Book a match, or skip the week."
-expect last_answer("dot beats rex; skip") == "You have matches booked. Cut them first."
+expect last_answer("rex beats dot; skip") == "You have matches booked. Cut them first."
 
 test "a show prints its action and its gate, and clears the card" {
   var game = Session.new(1)
@@ -55,4 +55,11 @@ test "a save sets up a betrayal" {
   night = game.play("dot beats pip; sal attacks dot; bell")
   expect night.contains("BETRAYAL!") and night.contains("building to 60 in week 6.")
   expect night.contains("Rent and pay   -$280")
+}
+
+test "a refusal says what the loss would cost" {
+  expect last_answer("dot beats rex").lines() == [
+    "Rex refuses. \"My face is on a bench. Faces on benches don't lose like that.\"",
+    "That loss costs 3 goodwill, and Rex has 2. Wins earn it back, and a gentler finish costs less.",
+  ]
 }
