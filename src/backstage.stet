@@ -1,6 +1,6 @@
 // How things really stand behind the curtain. The crowd's module never sees any of this.
 import random
-import ./card { Bout, Card }
+import ./card { Bout, Card, Prank, Tape }
 import ./cast { Pair, Performer }
 import ./crowd { Crowd }
 
@@ -9,11 +9,17 @@ const wear_healed_by_rest = 3
 const longest_injury = 3  // in Sundays
 const max_goodwill = 6
 const friendship_count = 3
+const new_tape_percent = 60
 
 // Goodwill is how much of a blow to their pride they'll take for the sake of the show.
 pub data Condition { goodwill: Size, wear: Size = 0, sundays_out: Size = 0 }
 
-pub type Backstage { conditions: [Condition; 8], pub readonly friends: List<Pair>, rng: random.Rng }
+pub type Backstage {
+  conditions: [Condition; 8],
+  pub readonly friends: List<Pair>,
+  pub readonly tapes: List<Tape> = [],
+  rng: random.Rng,
+}
 
 // Why a performer can't or won't do what's written.
 pub type Refusal =
@@ -23,14 +29,20 @@ pub type Refusal =
 pub data Injury { who: Performer, sundays_out: Int }
 
 // What the promoter hears after a show.
-pub data Aftermath { injuries: List<Injury> = [], recovered: List<Performer> = [] }
+pub data Aftermath {
+  injuries: List<Injury> = [],
+  recovered: List<Performer> = [],
+  new_tape: Tape? = none,
+}
 
 pub fn Backstage.new(seed: Int) -> Backstage {
   var rng = random.new(seed), conditions = [Condition { goodwill: 0 }; 8]
   for who in Performer.all { conditions[Int(who)].goodwill = who.humility }
   chosen = rng.sample(Performer.all, 2 * friendship_count)
   friends = chosen.chunks(2).map(two => Pair.of(two[0], two[1]))
-  Backstage { conditions, friends, rng }
+  var backstage = Backstage { conditions, friends, rng }
+  _ = backstage.catch_prank()
+  backstage
 }
 
 pub fn Backstage.condition(self, who: Performer) -> Condition { @conditions[Int(who)] }
@@ -79,7 +91,29 @@ pub fn Backstage.work(edit self, card: Card, crowd: Crowd) -> Aftermath {
     }
   }
 
+  if card.tape is some(played) { @tapes.retain(tape => tape != played) }
+  if @rng.below(100) < new_tape_percent { aftermath.new_tape = @catch_prank() }
   aftermath
+}
+
+// Adds a tape, and returns it. Real friends don't do this to each other, and the janitor doesn't
+// bother with a second tape of the same two people.
+fn Backstage.catch_prank(edit self) -> Tape? {
+  var candidates = List<Tape>()
+  prank = Prank.all[@rng.below(Prank.all.size)]
+  for offender in Performer.all {
+    for victim in Performer.all {
+      pair = Pair.of(offender, victim)
+      is_on_tape = @tapes.any(tape => Pair.of(tape.offender, tape.victim) == pair)
+      if offender != victim and not @friends.has(pair) and not is_on_tape {
+        candidates.push(Tape { offender, victim, prank })
+      }
+    }
+  }
+
+  tape = try @rng.choice(candidates)
+  @tapes.push(tape)
+  tape
 }
 
 fn Backstage.settle_pride(edit self, bout: Bout, crowd: Crowd) {

@@ -82,3 +82,11 @@ test "six different people make up the friendships" (seed: Int) {
   friends = Backstage.new(seed).friends
   expect Set.of(friends.map(pair => pair.first) + friends.map(pair => pair.second)).size == 6
 }
+
+test "tapes are of people who aren't friends, and no pair has two" (seed: Int) {
+  var locker_room = Backstage.new(seed)
+  for _ in 0..12 { _ = locker_room.run([]) }
+  pairs = locker_room.tapes.map(tape => Pair.of(tape.offender, tape.victim))
+  expect not pairs.is_empty() and Set.of(pairs).size == pairs.size
+  expect pairs.all(pair => pair.first != pair.second and not locker_room.friends.has(pair))
+}

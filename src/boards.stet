@@ -1,7 +1,8 @@
 // The lists that the promoter looks at between shows.
 import unicode
-import ./backstage { Condition }
+import ./backstage { Backstage, Condition }
 import ./cast { Pair, Performer }
+import ./commentary { footage }
 import ./season { Season }
 
 pub fn roster(season: Season) -> Text {
@@ -17,9 +18,7 @@ pub fn roster(season: Season) -> Text {
     ])
   }
 
-  unicode.format_table(rows, [])
-    + pairs("Friends in real life", season.backstage.friends)
-    + pairs("Allies in the ring", season.crowd.allies)
+  unicode.format_table(rows, []) + pairs("Allies in the ring", season.crowd.allies)
 }
 
 fn body(condition: Condition) -> Text {
@@ -30,6 +29,19 @@ fn body(condition: Condition) -> Text {
     3..=4 => "sore"
     else => "battered"
   }
+}
+
+pub fn secrets(backstage: Backstage) -> Text {
+  var text = pairs("Friends in real life", backstage.friends)
+  text.add(
+    if backstage.tapes.is_empty() {
+      "You have no tapes.\n"
+    } else {
+      "Tapes that the crowd hasn't seen\n"
+    }
+  )
+  for index, tape in backstage.tapes { text.add("  {index + 1}. {footage(tape)}\n") }
+  text
 }
 
 fn pairs(title: Str, list: [Pair]) -> Text {
@@ -44,6 +56,7 @@ pub fn card(season: Season) -> Text {
   }
 
   var text = "Sunday's card\n"
+  if season.card.tape is some(tape) { text.add("  Reveal: {footage(tape)}\n") }
   for index, bout in season.card.bouts {
     billing = if season.card.is_main_event(index) { " (main event)" } else { "" }
     text.add(

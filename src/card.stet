@@ -28,6 +28,19 @@ pub fn Bout.involves(self, performer: Performer) -> Bool {
   @has_wrestler(performer) or @run_in?.intruder == performer
 }
 
+// In a story, $B is the victim.
+pub table Prank | story: Str {
+  boots         | "filling $B's boots with oatmeal"
+  tires         | "letting the air out of $B's tires"
+  trophy        | "pawning $B's bowling trophy"
+  cape          | "washing a car with $B's cape"
+  cake          | "eating $B's entire birthday cake"
+  tomatoes      | "backing a van over $B's prize tomatoes"
+}
+
+// Something that the janitor's camera caught backstage.
+pub data Tape { offender: Performer, victim: Performer, prank: Prank }
+
 // Why a change to the card makes no sense.
 pub type Mistake =
   | own_opponent
@@ -37,9 +50,13 @@ pub type Mistake =
   | not_wrestling(Performer)
   | own_match(Performer)
   | no_run_in
+  | no_such_secret
+  | no_show
+  | no_reveal
 
-// The last bout is the main event.
-pub type Card { pub readonly bouts: List<Bout> = [] }
+// The tape opens the show, and the last bout is the main event.
+pub type Card { pub readonly bouts: List<Bout> = [], pub readonly tape: Tape? = none }
+  claim if @bouts.is_empty() { @tape is none }
   claim @bouts.size <= max_bouts
   claim every bout in @bouts { bout.winner != bout.loser }
   // Nobody wrestles twice in a night.
@@ -81,7 +98,10 @@ fn Card.index_of(self, number: Int) -> Int {
   number - 1
 }
 
-pub fn Card.cut(edit self, number: Int) { _ = @bouts.remove(@index_of(number)) }
+pub fn Card.cut(edit self, number: Int) {
+  _ = @bouts.remove(@index_of(number))
+  if @bouts.is_empty() { @tape = none }
+}
 
 pub fn Card.cut_run_in(edit self, number: Int) {
   index = @index_of(number)
@@ -92,4 +112,15 @@ pub fn Card.cut_run_in(edit self, number: Int) {
 pub fn Card.make_main_event(edit self, number: Int) {
   bout = @bouts.remove(@index_of(number))
   @bouts.push(bout)
+}
+
+// Plays this tape, in place of any other.
+pub fn Card.play_tape(edit self, tape: Tape) {
+  if @bouts.is_empty() { fail Mistake.no_show }
+  @tape = tape
+}
+
+pub fn Card.cut_tape(edit self) {
+  if @tape is none { fail Mistake.no_reveal }
+  @tape = none
 }

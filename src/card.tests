@@ -54,3 +54,12 @@ test "a run-in needs someone else's match" {
     target: each(:dot, :rex),
   }) fails :own_match(:dot)
 }
+
+test "a tape is never played to an empty hall" {
+  tape = Tape { offender: :rex, victim: :dot, prank: :cake }
+  var card = card_of([opener])
+  card.play_tape(tape)
+  card.cut(1)
+  expect card.cut_tape() fails :no_reveal
+  expect card.play_tape(tape) fails :no_show
+}

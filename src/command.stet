@@ -4,7 +4,7 @@ import ./card { Bout, Deed, Finish, RunIn }
 import ./cast { Performer }
 import ./season { Booking }
 
-pub type Command = book(Booking) | bell | skip | card | feuds | roster | help | quit
+pub type Command = book(Booking) | bell | skip | card | feuds | roster | secrets | help | quit
 
 pub type Misread = unknown_command | unknown_name(Text) | not_a_number(Text)
 
@@ -16,8 +16,11 @@ pub fn parse(line: Str) -> Command {
     ["card"] => :card
     ["feuds"] => :feuds
     ["roster"] => :roster
+    ["secrets"] => :secrets
     ["help"] | ["?"] => :help
     ["quit"] => :quit
+    ["reveal", word] => :book(:play_tape(parse_number(word)))
+    ["cut", "reveal"] => :book(:cut_tape)
     ["cut", word] => :book(:cut(parse_number(word)))
     ["cut", "run-in", word] => :book(:cut_run_in(parse_number(word)))
     ["main", word] => :book(:main_event(parse_number(word)))

@@ -1,7 +1,7 @@
 // Tells the story of a show. It's given only what the audience saw.
-import ./card { Bout, max_bouts }
+import ./card { Bout, Tape, max_bouts }
 import ./cast { Performer }
-import ./crowd { Night, Reaction, Surprise }
+import ./crowd { Night, Reaction, Screening, Surprise }
 import ./layout { dollars, join_with_and }
 import ./memory { Wrong, total_heat }
 
@@ -59,6 +59,7 @@ const saves: List<Text> = [
 pub fn night(show: Night) -> Text {
   if show.reactions.is_empty() { return "The hall stays dark. A few regulars try the door.\n" }
   var text = "{show.attendance} people find a folding chair.\n"
+  if show.screening is some(screening) { text.add("\nCAUGHT ON TAPE\n  {projection(screening)}\n") }
   for index, reaction in show.reactions {
     billing = if index == show.reactions.size - 1 { "MAIN EVENT" } else { "MATCH {index + 1}" }
     text.add("\n{billing}: {poster(reaction.bout)}\n")
@@ -70,6 +71,18 @@ pub fn night(show: Night) -> Text {
   }
 
   text
+}
+
+pub fn footage(tape: Tape) -> Text { fill("$A {tape.prank.story}", tape.offender, tape.victim) }
+
+fn projection(screening: Screening) -> Text {
+  shock = if screening.offense is :betrayal {
+    "BETRAYAL! And they were supposed to be allies!"
+  } else {
+    "The boos shake dust from the rafters."
+  }
+
+  "The raffle is cut short as the projector flickers on. It's {footage(screening.tape)}! {shock}"
 }
 
 // The names go in alphabetical order, so that the poster doesn't give the winner away.

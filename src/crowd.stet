@@ -1,6 +1,6 @@
 // The audience. All that it knows comes from the cards that it has watched.
 import ./calendar
-import ./card { Bout, Card, Finish, RunIn }
+import ./card { Bout, Card, Finish, RunIn, Tape }
 import ./cast { Pair, Performer }
 import ./memory { Memory, Offense, Wrong, total_heat }
 
@@ -36,8 +36,17 @@ pub data Reaction {
   surprise: Surprise?,   // what the run-in meant
 }
 
+// A tape that was played, and what the crowd called the wrong on it.
+pub data Screening { tape: Tape, offense: Offense }
+
 // A show, as it looked from the seats.
-pub data Night { week: Int, attendance: Int, reactions: List<Reaction>, gone_stale: List<Wrong> }
+pub data Night {
+  week: Int,
+  attendance: Int,
+  screening: Screening?,
+  reactions: List<Reaction>,
+  gone_stale: List<Wrong>,
+}
 
 pub fn Night.ticket_money(self) -> Int { @attendance * ticket_price }
 
@@ -55,13 +64,25 @@ pub fn Crowd.fame_of(self, performer: Performer) -> Int { @fame[Int(performer)] 
 
 pub fn Crowd.watch(edit self, card: Card, week: Int) -> Night {
   attendance = @turnout(card)
+  screening = card.tape.map(tape => Screening {
+    tape,
+    offense: @witness(tape.offender, tape.victim, :sabotage, week),
+  })
+
   var reactions = List<Reaction>()
   for index, bout in card.bouts {
     has_top_billing = card.is_main_event(index) or calendar.is_finale(week)
     reactions.push(@watch_bout(bout, Stage { week, attendance, has_top_billing }))
   }
 
-  night = Night { week, attendance, reactions, gone_stale: @memory.forget_stale(week + 1) }
+  night = Night {
+    week,
+    attendance,
+    screening,
+    reactions,
+    gone_stale: @memory.forget_stale(week + 1),
+  }
+
   @change_regulars(night.excitement() - @expectation())
   night
 }
@@ -149,7 +170,10 @@ fn Reaction.excitement(self, week: Int) -> Int {
   if @is_rematch { -2 } else { 2 + total_heat(@settled, week) / 4 }
 }
 
-fn Night.surprise_count(self) -> Int { @reactions.count(reaction => reaction.surprise is not none) }
+fn Night.surprise_count(self) -> Int {
+  run_ins = @reactions.count(reaction => reaction.surprise is not none)
+  if @screening is none { run_ins } else { run_ins + 1 }
+}
 
 pub fn Night.is_overbooked(self) -> Bool { @surprise_count() > welcome_surprises }
 

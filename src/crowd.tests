@@ -131,3 +131,14 @@ test "a third surprise spoils the night" {
   expect crowd.see(1, bouts[..count]).is_overbooked() == (count == 3)
   expect crowd.regulars == if count == 3 { 55 } else { 60 }
 }
+
+test "a tape's wrong dates from the night that it's played" {
+  var crowd = Crowd.new(), card = Card.new()
+  was_ally = each(false, true)
+  if was_ally { _ = crowd.see(1, [sal_saves_dot]) }
+  card.add(dot_beats_rex)
+  card.play_tape(Tape { offender: :sal, victim: :dot, prank: :cape })
+  _ = crowd.watch(card, 7)
+  offense: Offense = if was_ally { :betrayal } else { :sabotage }
+  expect crowd.memory.open == [Wrong { offender: :sal, victim: :dot, offense, week: 7 }]
+}

@@ -18,9 +18,11 @@ pub const commands = """
     rex squashes pip    a humiliating win
     sal attacks dot     a run-in: Sal jumps Dot during Dot's match
     sal saves dot       a run-in: Sal comes to help, and they become allies
+    reveal 1            open the show by playing secret tape 1
     main 1              make match 1 the main event
     cut 1               take match 1 off the card
     cut run-in 1        keep match 1, but drop its run-in
+    cut reveal          keep the tape a secret after all
   Run the week
     bell                put on the show
     skip                leave the hall dark this Sunday
@@ -28,5 +30,6 @@ pub const commands = """
     card                what's booked so far
     feuds               what the crowd wants settled, and when
     roster              the performers
+    secrets             what you know and the crowd doesn't
     help, quit
   """

@@ -3,6 +3,7 @@ import ./cast { Pair, Performer }
 
 // A worse wrong is worth more at its peak, and takes more weeks to get there.
 pub table Offense | peak_heat: Int | weeks_to_ripen: Int | verb: Str {
+  sabotage        | 30             | 1                   | "sabotaged"
   cheating        | 20             | 2                   | "cheated"
   ambush          | 30             | 3                   | "ambushed"
   betrayal        | 60             | 4                   | "betrayed"

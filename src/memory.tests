@@ -4,6 +4,7 @@ fn heat_by_week(offense: Offense) -> List<Int> {
   List.filled_by(8, age => Wrong { ..cheated, offense }.heat(1 + age))
 }
 
+expect heat_by_week(:sabotage) == [7, 30, 20, 10, 0, 0, 0, 0]
 expect heat_by_week(:cheating) == [2, 8, 20, 13, 6, 0, 0, 0]
 expect heat_by_week(:ambush) == [1, 7, 16, 30, 20, 10, 0, 0]
 expect heat_by_week(:betrayal) == [2, 9, 21, 38, 60, 40, 20, 0]

@@ -14,6 +14,9 @@ pub fn mistake(reason: Mistake) -> Text {
     :own_match(performer) =>
       "{performer.first_name()} is in that match, so it would surprise nobody."
     :no_run_in => "That match has no run-in."
+    :no_such_secret => "No tape has that number. Type secrets for the list."
+    :no_show => "Nobody comes just for a tape. Book a match first."
+    :no_reveal => "There's no tape on the card."
   }
 }
 

@@ -16,9 +16,18 @@ pub fn sunday(report: Report) -> Text {
 }
 
 fn news(report: Report) -> List<Text> {
-  report.aftermath.injuries.map(injury => diagnosis(injury, report.night.week))
-    + report.aftermath.recovered.map(who => "{who.first_name()} is cleared to wrestle.")
-    + report.night.gone_stale.map(wrong => "{commentary.grievance([wrong])} Nobody cares any more.")
+  aftermath = report.aftermath
+  var items = aftermath.injuries.map(injury => diagnosis(injury, report.night.week))
+  for who in aftermath.recovered { items.push("{who.first_name()} is cleared to wrestle.") }
+  for wrong in report.night.gone_stale {
+    items.push("{commentary.grievance([wrong])} Nobody cares any more.")
+  }
+
+  if aftermath.new_tape is some(tape) {
+    items.push("The janitor slips you a secret tape of {commentary.footage(tape)}.")
+  }
+
+  items
 }
 
 const ailments: List<Text> = [

@@ -1,7 +1,7 @@
 // One game. Every change to it goes through the methods here.
 import ./backstage { Aftermath, Backstage }
 import ./calendar { last_week }
-import ./card { Bout, Card, RunIn }
+import ./card { Bout, Card, Mistake, RunIn }
 import ./crowd { Crowd, Night }
 
 pub const roof_price = 6000
@@ -10,7 +10,14 @@ const match_fee = 30  // for each wrestler
 const run_in_fee = 20
 
 // A change to Sunday's card.
-pub type Booking = bout(Bout) | run_in(RunIn) | cut(Int) | cut_run_in(Int) | main_event(Int)
+pub type Booking =
+  | bout(Bout)
+  | run_in(RunIn)
+  | cut(Int)
+  | cut_run_in(Int)
+  | main_event(Int)
+  | play_tape(Int)
+  | cut_tape
 
 pub type Season {
   pub readonly week: Int = 1,
@@ -48,6 +55,11 @@ pub fn Season.book(edit self, booking: Booking) {
     :cut(number) => draft.cut(number)
     :cut_run_in(number) => draft.cut_run_in(number)
     :main_event(number) => draft.make_main_event(number)
+    :play_tape(number) => {
+      if not 1 <= number <= @backstage.tapes.size { fail Mistake.no_such_secret }
+      draft.play_tape(@backstage.tapes[number - 1])
+    }
+    :cut_tape => draft.cut_tape()
   }
 
   for bout in draft.bouts { @backstage.require_consent(bout, @crowd) }

@@ -14,7 +14,12 @@ pub type Session { season: Season, pub readonly is_over: Bool = false }
 pub fn Session.new(seed: Int) -> Session { Session { season: Season.new(seed) } }
 
 pub fn Session.opening(self) -> Text {
-  "{help.welcome()}\n\n{boards.roster(@season)}\n{reports.standing(@season)}"
+  [
+    help.welcome() + "\n",
+    boards.roster(@season),
+    boards.secrets(@season.backstage),
+    reports.standing(@season),
+  ].join("\n")
 }
 
 pub fn Session.answer(edit self, line: Str) -> Text {
@@ -27,6 +32,7 @@ pub fn Session.answer(edit self, line: Str) -> Text {
     :card => boards.card(@season)
     :feuds => feuds.talk(@season.crowd.memory, @season.week)
     :roster => boards.roster(@season)
+    :secrets => boards.secrets(@season.backstage)
     :help => help.commands
     :quit => {
       @is_over = true

@@ -63,3 +63,13 @@ test "a refusal says what the loss would cost" {
     "That loss costs 3 goodwill, and Rex has 2. Wins earn it back, and a gentler finish costs less.",
   ]
 }
+
+test "a tape starts a feud only once it's played, and can't be played again" {
+  var game = Session.new(1)
+  expect game.play("secrets").contains("1. Otis filling June's boots with oatmeal")
+  expect game.play("june beats otis; reveal 1; cut reveal; bell").contains("Nobody has a score")
+  expect game.play("rex beats dot; reveal 0").starts_with("No tape has that number.")
+  night = game.play("reveal 1; bell")
+  expect night.contains("CAUGHT ON TAPE") and night.contains("June wants Otis: heat 30 this Sunday")
+  expect not game.play("secrets").contains("Otis filling June's boots")
+}
