@@ -10,6 +10,7 @@ const longest_injury = 3  // in Sundays
 const max_goodwill = 6
 const friendship_count = 3
 const new_tape_percent = 60
+const spotted_percent = 20
 
 // Goodwill is how much of a blow to their pride they'll take for the sake of the show.
 pub data Condition { goodwill: Size, wear: Size = 0, sundays_out: Size = 0 }
@@ -114,6 +115,16 @@ fn Backstage.catch_prank(edit self) -> Tape? {
   tape = try @rng.choice(candidates)
   @tapes.push(tape)
   tape
+}
+
+// Returns the feuding friends who are seen together this week.
+pub fn Backstage.spot_friends(edit self, crowd: Crowd) -> List<Pair> {
+  var spotted = List<Pair>()
+  for pair in @friends {
+    if crowd.memory.has_feud(pair) and @rng.below(100) < spotted_percent { spotted.push(pair) }
+  }
+
+  spotted
 }
 
 fn Backstage.settle_pride(edit self, bout: Bout, crowd: Crowd) {

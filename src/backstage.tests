@@ -90,3 +90,17 @@ test "tapes are of people who aren't friends, and no pair has two" (seed: Int) {
   expect not pairs.is_empty() and Set.of(pairs).size == pairs.size
   expect pairs.all(pair => pair.first != pair.second and not locker_room.friends.has(pair))
 }
+
+test "only friends who are feuding get spotted, about one week in five" {
+  var locker_room = Backstage {
+    ..Backstage.new(1),
+    friends: [Pair.of(:dot, :rex), Pair.of(:sal, :pip)],
+  }
+
+  var audience = Crowd.new(), card = Card.new(), spotted = List<Pair>()
+  card.add(Bout { ..dot_beats_rex, finish: :dirty })
+  card.add(Bout { winner: :vic, loser: :june, finish: :dirty })
+  _ = audience.watch(card, 1)
+  for _ in 0..1000 { spotted.extend(locker_room.spot_friends(audience)) }
+  expect 150 <= spotted.size <= 250 and spotted.all(pair => pair == Pair.of(:dot, :rex))
+}

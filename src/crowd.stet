@@ -1,4 +1,5 @@
-// The audience. All that it knows comes from the cards that it has watched.
+// The audience. All that it knows comes from the cards that it has watched, and from secrets
+// that got out.
 import ./calendar
 import ./card { Bout, Card, Finish, RunIn, Tape }
 import ./cast { Pair, Performer }
@@ -8,6 +9,7 @@ const ticket_price = 5
 const diehards = 20  // These regulars come however bad the show gets.
 const rematch_weeks = 2
 const fans_lost_per_stale_wrong = 2
+const fans_lost_per_exposure = 8
 const welcome_surprises = 2  // After this many in a night, the crowd groans.
 
 type Fame = Int where 1 <= it <= 9
@@ -85,6 +87,13 @@ pub fn Crowd.watch(edit self, card: Card, week: Int) -> Night {
 
   @change_regulars(night.excitement() - @expectation())
   night
+}
+
+// Word gets out that two enemies are really friends. Their feud is over, and they count as allies.
+pub fn Crowd.learn_of_friendship(edit self, pair: Pair) {
+  @memory.dismiss(pair)
+  @allies.push_unique(pair)
+  @change_regulars(-fans_lost_per_exposure)
 }
 
 // Each name on the poster brings its own fans, and twice as many for the main event.

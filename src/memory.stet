@@ -78,6 +78,11 @@ pub fn Memory.avenge(edit self, victim: Performer, offender: Performer) -> List<
   settled
 }
 
+// Drops a feud that has turned out to be an act.
+pub fn Memory.dismiss(edit self, pair: Pair) {
+  @open.retain(wrong => Pair.of(wrong.offender, wrong.victim) != pair)
+}
+
 // Forgets the wrongs that nobody will care about by this week, and returns them.
 pub fn Memory.forget_stale(edit self, week: Int) -> List<Wrong> {
   stale = @open.filter(wrong => wrong.stale_week() <= week)

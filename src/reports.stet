@@ -1,7 +1,7 @@
 // What the promoter reads after a show, and at the end of the season.
 import unicode
 import ./backstage { Injury }
-import ./calendar { last_week }
+import ./calendar { is_finale, last_week }
 import ./commentary
 import ./layout { dollars }
 import ./season { Report, Season, roof_price }
@@ -9,7 +9,7 @@ import ./season { Report, Season, roof_price }
 pub fn sunday(report: Report) -> Text {
   night = report.night
   var text = "===== SUNDAY NIGHT {night.week} =====\n{commentary.night(night)}\n{gate(report)}"
-  items = news(report)
+  items = if is_finale(night.week) { [] } else { news(report) }
   if not items.is_empty() { text.add("\nAfter the show\n") }
   for item in items { text.add("  {item}\n") }
   text
@@ -21,6 +21,12 @@ fn news(report: Report) -> List<Text> {
   for who in aftermath.recovered { items.push("{who.first_name()} is cleared to wrestle.") }
   for wrong in report.night.gone_stale {
     items.push("{commentary.grievance([wrong])} Nobody cares any more.")
+  }
+
+  for pair in report.exposed {
+    items.push(
+      "EXPOSED: {pair.first.first_name()} and {pair.second.first_name()} are seen sharing pancakes at the diner. Nobody believes in their feud now, and some fans won't be back."
+    )
   }
 
   if aftermath.new_tape is some(tape) {

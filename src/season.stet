@@ -2,6 +2,7 @@
 import ./backstage { Aftermath, Backstage }
 import ./calendar { last_week }
 import ./card { Bout, Card, Mistake, RunIn }
+import ./cast { Pair }
 import ./crowd { Crowd, Night }
 
 pub const roof_price = 6000
@@ -38,7 +39,12 @@ pub type Season {
   }
 
 // All that came of one Sunday.
-pub data Report { night: Night, costs: Int, aftermath: Aftermath }
+pub data Report {
+  night: Night,
+  costs: Int,
+  aftermath: Aftermath,
+  exposed: List<Pair>,  // the friendships that got out after the show
+}
 
 pub fn Season.new(seed: Int) -> Season { Season { backstage: Backstage.new(seed) } }
 
@@ -73,7 +79,9 @@ pub fn Season.ring_bell(edit self) -> Report {
   card = replace(edit @card, Card.new())
   aftermath = @backstage.work(card, @crowd)
   night = @crowd.watch(card, @week)
-  report = Report { night, costs: costs_of(card), aftermath }
+  exposed = @backstage.spot_friends(@crowd)
+  for pair in exposed { @crowd.learn_of_friendship(pair) }
+  report = Report { night, costs: costs_of(card), aftermath, exposed }
   @fund += night.gate() - report.costs
   @week += 1
   report
