@@ -10,6 +10,7 @@ const diehards = 20  // These regulars come however bad the show gets.
 const rematch_weeks = 2
 const fans_lost_per_stale_wrong = 2
 const fans_lost_per_exposure = 8
+const satisfying_heat = 20   // Any less, and revenge makes no star and excuses no rematch.
 const welcome_surprises = 2  // After this many in a night, the crowd groans.
 
 type Fame = Int where 1 <= it <= 9
@@ -121,13 +122,14 @@ fn Crowd.watch_bout(edit self, bout: Bout, stage: Stage) -> Reaction {
     settled = @memory.avenge(bout.winner, bout.loser)
   }
 
-  if bout.finish is :squash or not settled.is_empty() { @change_fame(bout.winner, 1) }
+  heat = total_heat(settled, week)
+  if bout.finish is :squash or heat >= satisfying_heat { @change_fame(bout.winner, 1) }
   if bout.finish is :squash { @change_fame(bout.loser, -1) }
-  bonus = revenge_bonus(total_heat(settled, week), bout.finish, stage)
+  bonus = revenge_bonus(heat, bout.finish, stage)
   surprise = bout.run_in.map(run_in => @watch_run_in(run_in, week))
   Reaction {
     bout,
-    is_rematch: is_rematch and settled.is_empty(),
+    is_rematch: is_rematch and heat < satisfying_heat,
     settled,
     bonus,
     is_betrayal,
@@ -166,10 +168,10 @@ fn Crowd.witness(
   offense
 }
 
-// The hat goes round, and everyone puts in four cents for each point of heat. A squash gets half
+// The hat goes round, and everyone puts in a nickel for each point of heat. A squash gets half
 // as much again, and the undercard only half.
 fn revenge_bonus(heat: Int, finish: Finish, stage: Stage) -> Int {
-  var cents_per_head = 4 * heat
+  var cents_per_head = 5 * heat
   if finish is :squash { cents_per_head += cents_per_head / 2 }
   if not stage.has_top_billing { cents_per_head /= 2 }
   cents_per_head * stage.attendance / 100

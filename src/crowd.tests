@@ -45,9 +45,16 @@ fn crowd_that_saw_cheating() -> Crowd {
 test "revenge pays by heat and by head, and only once" {
   var crowd = crowd_that_saw_cheating()
   night = crowd.see(3, [dot_beats_rex])
-  expect night.attendance == 90 and night.bonus() == 72  // 80 cents from each
+  expect night.attendance == 90 and night.bonus() == 90  // a dollar from each
   expect not night.reactions[0].is_rematch and crowd.fame_of(:dot) == 5
   expect crowd.see(4, [dot_beats_rex]).bonus() == 0
+}
+
+test "rushed revenge uses up the wrong, and is just a rematch" {
+  var crowd = crowd_that_saw_cheating()
+  night = crowd.see(2, [dot_beats_rex])
+  expect night.bonus() == 36 and night.reactions[0].is_rematch and crowd.fame_of(:dot) == 4
+  expect crowd.see(3, [dot_beats_rex]).bonus() == 0
 }
 
 test "only the victim's honest win is revenge" {
@@ -64,7 +71,7 @@ test "only the victim's honest win is revenge" {
 
 test "a squash pays half as much again" {
   var crowd = crowd_that_saw_cheating()
-  expect crowd.see(3, [Bout { ..dot_beats_rex, finish: :squash }]).bonus() == 108
+  expect crowd.see(3, [Bout { ..dot_beats_rex, finish: :squash }]).bonus() == 135
 }
 
 test "the undercard pays half, except in the finale" {
@@ -72,7 +79,7 @@ test "the undercard pays half, except in the finale" {
   week = each(11, 12)
   _ = crowd.see(week - 2, [rex_cheats_dot])
   night = crowd.see(week, [dot_beats_rex, sal_beats_pip])
-  expect night.attendance == 96 and night.bonus() == if week == 12 { 76 } else { 38 }
+  expect night.attendance == 96 and night.bonus() == if week == 12 { 96 } else { 48 }
 }
 
 test "the crowd gives up on a wrong that's left too long" {
