@@ -3,6 +3,7 @@ import unicode
 import ./backstage { Backstage, Condition }
 import ./cast { Pair, Performer }
 import ./commentary { footage }
+import ./memory { total_heat }
 import ./season { Season }
 
 pub fn roster(season: Season) -> Text {
@@ -63,6 +64,8 @@ pub fn card(season: Season) -> Text {
       "  {index + 1}. {bout.winner.ring_name} {bout.finish.verb} {bout.loser.ring_name}{billing}\n"
     )
 
+    heat = total_heat(season.crowd.memory.owed(bout.winner, bout.loser), season.week)
+    if heat > 0 and bout.finish is not :dirty { text.add("     Revenge, at heat {heat}\n") }
     if bout.run_in is some(run_in) {
       text.add(
         "     Run-in: {run_in.intruder.first_name()} {run_in.deed.verb} {run_in.target.first_name()}\n"

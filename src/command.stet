@@ -4,7 +4,17 @@ import ./card { Bout, Deed, Finish, RunIn }
 import ./cast { Performer }
 import ./season { Booking }
 
-pub type Command = book(Booking) | bell | skip | card | feuds | roster | secrets | help | quit
+pub type Command =
+  | book(Booking)
+  | bell
+  | skip
+  | card
+  | feuds
+  | roster
+  | secrets
+  | rules
+  | help
+  | quit
 
 pub type Misread = unknown_command | unknown_name(Text) | not_a_number(Text)
 
@@ -17,6 +27,7 @@ pub fn parse(line: Str) -> Command {
     ["feuds"] => :feuds
     ["roster"] => :roster
     ["secrets"] => :secrets
+    ["rules"] => :rules
     ["help"] | ["?"] => :help
     ["quit"] => :quit
     ["reveal", word] => :book(:play_tape(parse_number(word)))

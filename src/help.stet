@@ -1,6 +1,9 @@
 // What the game says about itself.
+import unicode
 import ./calendar { last_week }
+import ./cast { Pair, Performer }
 import ./layout { dollars }
+import ./memory { Offense }
 import ./season { roof_price }
 
 pub fn welcome() -> Text {
@@ -31,5 +34,53 @@ pub const commands = """
     feuds               what the crowd wants settled, and when
     roster              the performers
     secrets             what you know and the crowd doesn't
+    rules               how heat, money and pride work
     help, quit
   """
+
+// The suggestion leaves out Dot's one real friend, whose feud might be exposed at once.
+pub fn first_steps(friends: [Pair]) -> Text {
+  villains = [Performer.rex, :sal, :mona].filter(who => not friends.has(Pair.of(who, :dot)))
+  """
+    Start some trouble, let it simmer, and have the victim win when the crowd can't wait any longer. Try these lines, or type help or rules.
+      vic beats pip
+      june beats otis
+      {villains[0].name} cheats dot
+      {villains[1].name} attacks dot
+      bell
+
+    """
+}
+
+pub fn rules() -> Text {
+  """
+    WRONGS build heat until they're ripe, and are forgotten three weeks after that.
+    {wrongs()}
+    REVENGE is the victim beating or squashing the offender. It settles all of that offender's wrongs to that victim, once. Everyone in the hall pays a nickel for each point of heat. A squash pays half as much again. Only the main event pays in full, except in week {last_week}, when every match does.
+
+    TICKETS go to the regulars, and to the fans of famous names. Hot revenge wins you regulars and makes a star, and a squash moves fame to the winner. You lose regulars by a thin card, a rematch within two weeks, a forgotten wrong or more than two surprises (run-ins and tapes) in a night.
+
+    PRIDE: a loser spends goodwill, and refuses if there isn't enough. It costs 1 to be cheated, 2 to be beaten and 4 to be squashed, and 1 more if the winner is less famous. A win earns 1, and so does rest for anyone below where they started.
+
+    INJURIES get likelier with each match and each beating. A whole night off helps.
+
+    FRIENDS lose to each other for nothing, and get hurt half as often. But each week that they feud, there's one chance in five that they're seen together, which ends the feud unpaid.
+    """
+}
+
+fn wrongs() -> Text {
+  var rows: List<List<Text>> = [["  Wrong", "How it's done", "Ripe after", "Heat"]]
+  for offense in Offense.all {
+    ripe_after = offense.weeks_to_ripen.with_noun("week", "weeks")
+    rows.push(["  {offense.name}", recipe(offense), ripe_after, "{offense.peak_heat}"])
+  }
+
+  unicode.format_table(rows, [])
+}
+
+table recipe(offense: Offense) -> Str {
+  :sabotage => "reveal a tape"
+  :cheating => "cheat to win"
+  :ambush   => "attack in a run-in"
+  :betrayal => "do any of those to an ally"
+}

@@ -18,6 +18,7 @@ pub fn Session.opening(self) -> Text {
     help.welcome() + "\n",
     boards.roster(@season),
     boards.secrets(@season.backstage),
+    help.first_steps(@season.backstage.friends),
     reports.standing(@season),
   ].join("\n")
 }
@@ -33,6 +34,7 @@ pub fn Session.answer(edit self, line: Str) -> Text {
     :feuds => feuds.talk(@season.crowd.memory, @season.week)
     :roster => boards.roster(@season)
     :secrets => boards.secrets(@season.backstage)
+    :rules => help.rules()
     :help => help.commands
     :quit => {
       @is_over = true

@@ -73,3 +73,19 @@ test "a tape starts a feud only once it's played, and can't be played again" {
   expect night.contains("CAUGHT ON TAPE") and night.contains("June wants Otis: heat 30 this Sunday")
   expect not game.play("secrets").contains("Otis filling June's boots")
 }
+
+test "the card marks a revenge match, but not one that's won by cheating" {
+  expect last_answer("rex cheats dot; bell; skip; dot beats rex").contains("Revenge, at heat 20")
+  expect not last_answer("rex cheats dot; bell; skip; dot cheats rex").contains("Revenge")
+}
+
+fn try_first_steps(seed: Int) {
+  var game = Session.new(seed)
+  night = game.play(help.first_steps(game.season.backstage.friends).lines()[1..].join(";"))
+  expect night.contains("cheated Dot in week 1.") and night.contains("ambushed Dot in week 1.")
+}
+
+test "the suggested first steps work in every season" (seed: Int) { try_first_steps(seed) }
+test "the first steps avoid Sal when Sal is Dot's friend" { try_first_steps(3866662) }
+
+expect last_answer("rules").contains("betrayal  do any of those to an ally  4 weeks     60")
