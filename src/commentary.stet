@@ -131,7 +131,7 @@ fn payoff(reaction: Reaction, week: Int) -> Text {
     "A roar goes up, and popcorn flies."
   }
 
-  "REVENGE! {grievance(reaction.settled)} Now they're even. {sound} The hat comes back with {dollars(reaction.bonus)}."
+  "REVENGE! {grievance(reaction.settled)} That score is settled. {sound} The hat comes back with {dollars(reaction.bonus)}."
 }
 
 // Sums up one offender's wrongs, as in "Rex cheated Dot in week 1 and cheated Dot in week 2."

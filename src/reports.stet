@@ -2,8 +2,9 @@
 import unicode
 import ./backstage { Injury }
 import ./calendar { is_finale, last_week }
+import ./cast { Performer }
 import ./commentary
-import ./layout { dollars }
+import ./layout { dollars, join_with_and }
 import ./season { Report, Season, roof_price }
 
 pub fn sunday(report: Report) -> Text {
@@ -59,7 +60,17 @@ fn gate(report: Report) -> Text {
 
 pub fn standing(season: Season) -> Text {
   fund = "Roof fund: {dollars(season.fund)} of {dollars(roof_price)}."
-  "WEEK {season.week} OF {last_week}. {fund} Regulars: {season.crowd.regulars}."
+  var text = "WEEK {season.week} OF {last_week}. {fund} Regulars: {season.crowd.regulars}."
+  injured = Performer.all.filter(who => season.backstage.condition(who).sundays_out > 0)
+  if not injured.is_empty() {
+    text.add("\nOut injured: {join_with_and(injured.map(who => "{who.first_name()}"))}.")
+  }
+
+  if is_finale(season.week) {
+    text.add("\nIt's the finale, so every match pays like a main event.")
+  }
+
+  text
 }
 
 pub fn ending(season: Season) -> Text {

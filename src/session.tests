@@ -89,3 +89,15 @@ test "the suggested first steps work in every season" (seed: Int) { try_first_st
 test "the first steps avoid Sal when Sal is Dot's friend" { try_first_steps(3866662) }
 
 expect last_answer("rules").contains("betrayal  do any of those to an ally  4 weeks     60")
+
+test "an injury is announced, listed for the week and kept off the card" {
+  var game = Session.new(1)
+  _ = game.play("rex cheats dot; vic beats pip; mona cheats otis; june attacks otis; bell")
+  night = game.play("dot beats pip; rex beats vic; june beats otis; bell")
+  expect night.contains("INJURY: Otis has a bad knee, and is out for 2 Sundays.")
+  expect night.ends_with("Out injured: Otis.")
+  booking = each("otis beats pip", "sal cheats otis", "sal cheats dot; otis saves dot")
+  expect game.play(booking) == "Otis is injured, and out for 2 Sundays."
+}
+
+expect last_answer("skip;".repeat(10) + "skip").ends_with("every match pays like a main event.")
