@@ -70,6 +70,26 @@ pub fn Card.has_wrestler(self, performer: Performer) -> Bool {
   @bouts.any(bout => bout.has_wrestler(performer))
 }
 
+// Whether the audience would see the offender do the victim wrong in this bout.
+pub spec fn Bout.shows_wrong(self, offender: Performer, victim: Performer) -> Bool {
+  (@finish is :dirty and @winner == offender and @loser == victim)
+    or (@run_in is some(run_in)
+      and run_in.deed is :attack
+      and run_in.intruder == offender
+      and run_in.target == victim)
+}
+
+pub spec fn Card.shows_wrong(self, offender: Performer, victim: Performer) -> Bool {
+  (@tape is some(tape) and tape.offender == offender and tape.victim == victim)
+    or any bout in @bouts { bout.shows_wrong(offender, victim) }
+}
+
+pub spec fn Card.wrong_count(self) -> Int {
+  (if @tape is none { 0 } else { 1 })
+    + @bouts.count(bout => bout.finish is :dirty)
+    + @bouts.count(bout => bout.run_in is some(run_in) and run_in.deed is :attack)
+}
+
 pub fn Card.is_main_event(self, index: Int) -> Bool { index == @bouts.size - 1 }
 
 pub fn Card.run_in_count(self) -> Int { @bouts.count(bout => bout.run_in is not none) }

@@ -14,9 +14,10 @@ const satisfying_heat = 20   // Any less, and revenge makes no star and excuses 
 const welcome_surprises = 2  // After this many in a night, the crowd groans.
 
 type Fame = Int where 1 <= it <= 9
+type Regulars = Int where it >= diehards
 
 pub type Crowd {
-  pub readonly regulars: Int = 60,
+  pub readonly regulars: Regulars = 60,
   pub readonly memory: Memory = Memory.new(),
   pub readonly allies: List<Pair> = [],
   fame: [Fame; 8],
@@ -24,7 +25,7 @@ pub type Crowd {
 }
 
 // When a bout goes on, and in front of how many.
-data Stage { week: Int, attendance: Int, has_top_billing: Bool }
+data Stage { week: Int, attendance: Size, has_top_billing: Bool }
 
 // What a run-in means to the crowd. It's suspicious when one enemy saves another.
 pub type Surprise = ambush | betrayal | alliance | suspicious
@@ -37,6 +38,13 @@ pub data Reaction {
   bonus: Int,            // in dollars
   is_betrayal: Bool,     // The winner cheated an ally.
   surprise: Surprise?,   // what the run-in meant
+}
+
+// There's no bonus without a wrong, and only the victim's honest win over the offender settles one.
+pub spec fn Reaction.is_earned(self) -> Bool {
+  @bonus >= 0 and (@bonus == 0 or not @settled.is_empty()) and every wrong in @settled {
+    wrong.victim == @bout.winner and wrong.offender == @bout.loser and @bout.finish is not :dirty
+  }
 }
 
 // A tape that was played, and what the crowd called the wrong on it.
@@ -66,6 +74,21 @@ pub fn Crowd.new() -> Crowd {
 pub fn Crowd.fame_of(self, performer: Performer) -> Int { @fame[Int(performer)] }
 
 pub fn Crowd.watch(edit self, card: Card, week: Int) -> Night {
+  // The crowd comes to know of no wrong but those that are acted out or played on tape tonight.
+  claim every wrong: Wrong {
+    if wrong.week != week or not card.shows_wrong(wrong.offender, wrong.victim) {
+      @memory.seen.count(each => each == wrong) == (old @memory.seen).count(each => each == wrong)
+    }
+  }
+
+  claim @memory.seen.size == old @memory.seen.size + card.wrong_count()
+
+  // Every wrong that's paid for goes on the record, where Memory's claim lets it stand only once.
+  claim @memory.avenged
+    == old @memory.avenged + result.reactions.flat_map(reaction => reaction.settled)
+  claim result.reactions.map(reaction => reaction.bout) == card.bouts
+  claim every reaction in result.reactions { reaction.is_earned() }
+
   attendance = @turnout(card)
   screening = card.tape.map(tape => Screening {
     tape,
@@ -110,6 +133,8 @@ fn Crowd.turnout(self, card: Card) -> Int {
 }
 
 fn Crowd.watch_bout(edit self, bout: Bout, stage: Stage) -> Reaction {
+  claim result.is_earned()
+
   week = stage.week
   pair = Pair.of(bout.winner, bout.loser)
   is_rematch = @last_met.get(pair) is some(met) and week - met <= rematch_weeks

@@ -40,7 +40,11 @@ pub proof fn heat_grows_and_then_goes_stale(wrong: Wrong, week: Int, next_week: 
   }
 }
 
-pub fn total_heat(wrongs: [Wrong], week: Int) -> Int { wrongs.sum(wrong => wrong.heat(week)) }
+pub fn total_heat(wrongs: [Wrong], week: Int) -> Int {
+  claim result >= 0
+
+  wrongs.sum(wrong => wrong.heat(week))
+}
 
 pub type Memory {
   pub readonly seen: List<Wrong> = [],

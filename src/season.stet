@@ -4,6 +4,7 @@ import ./calendar { last_week }
 import ./card { Bout, Card, Mistake, RunIn }
 import ./cast { Pair }
 import ./crowd { Crowd, Night }
+import ./memory { Wrong }
 
 pub const roof_price = 6000
 const rent = 200
@@ -46,13 +47,20 @@ pub data Report {
   exposed: List<Pair>,  // the friendships that got out after the show
 }
 
-pub fn Season.new(seed: Int) -> Season { Season { backstage: Backstage.new(seed) } }
+pub fn Season.new(seed: Int) -> Season {
+  claim result.crowd.memory.seen.is_empty()
+
+  Season { backstage: Backstage.new(seed) }
+}
 
 pub fn Season.is_over(self) -> Bool { @week > last_week }
 
 pub fn Season.book(edit self, booking: Booking) {
   // A booking that's turned down changes nothing.
   claim if fails { identical(self, old self) }
+
+  // The crowd knows nothing of a plan until the show.
+  claim identical(self, Season { ..old self, card: @card })
 
   var draft = copy @card
   match booking {
@@ -76,6 +84,27 @@ pub fn Season.book(edit self, booking: Booking) {
 pub fn Season.ring_bell(edit self) -> Report {
   require not @is_over()
 
+  // Nothing backstage has a part in the show or the gate, or in the crowd unless it gets out.
+  claim result.night == seen_from_the_seats(old @crowd, old @card, old @week).0
+  claim if result.exposed.is_empty() {
+    identical(@crowd, seen_from_the_seats(old @crowd, old @card, old @week).1)
+  }
+
+  // The fund gets the tickets and the bonuses, less the costs, and nothing else.
+  claim @fund == old @fund + result.night.gate() - result.costs
+
+  // Nothing but the show adds to the wrongs that were seen, or to those that were paid for.
+  claim every wrong: Wrong {
+    if not (old @card).shows_wrong(wrong.offender, wrong.victim) {
+      @crowd.memory.seen.count(each => each == wrong)
+        == (old @crowd.memory.seen).count(each => each == wrong)
+    }
+  }
+
+  claim @crowd.memory.seen.size == old @crowd.memory.seen.size + (old @card).wrong_count()
+  claim @crowd.memory.avenged
+    == old @crowd.memory.avenged + result.night.reactions.flat_map(reaction => reaction.settled)
+
   card = replace(edit @card, Card.new())
   aftermath = @backstage.work(card, @crowd)
   night = @crowd.watch(card, @week)
@@ -89,4 +118,10 @@ pub fn Season.ring_bell(edit self) -> Report {
 
 fn costs_of(card: Card) -> Int {
   rent + 2 * match_fee * card.bouts.size + run_in_fee * card.run_in_count()
+}
+
+// What this crowd makes of this card, and the crowd that goes home. It's given no secret.
+fn seen_from_the_seats(take audience: Crowd, card: Card, week: Int) -> (Night, Crowd) {
+  night = audience.watch(card, week)
+  (night, audience)
 }
