@@ -196,10 +196,10 @@ fn Crowd.witness(
 // The hat goes round, and everyone puts in a nickel for each point of heat. A squash gets half
 // as much again, and the undercard only half.
 fn revenge_bonus(heat: Int, finish: Finish, stage: Stage) -> Int {
-  var cents_per_head = 5 * heat
-  if finish is :squash { cents_per_head += cents_per_head / 2 }
-  if not stage.has_top_billing { cents_per_head /= 2 }
-  cents_per_head * stage.attendance / 100
+  var cents = 5 * heat * stage.attendance
+  if finish is :squash { cents += cents / 2 }
+  if not stage.has_top_billing { cents /= 2 }
+  cents / 100
 }
 
 fn Reaction.excitement(self, week: Int) -> Int {

@@ -159,3 +159,7 @@ test "an exposed friendship ends that feud, and no other" {
   night = crowd.see(3, [dot_beats_rex, Bout { winner: :pip, loser: :sal, finish: :clean }])
   expect night.reactions[0].bonus == 0 and night.reactions[1].bonus > 0
 }
+
+test "the bonus is rounded down once, and not for each head" {
+  expect revenge_bonus(7, :squash, Stage { week: 1, attendance: 80, has_top_billing: true }) == 42
+}

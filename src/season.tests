@@ -1,0 +1,182 @@
+// Plays whole seasons of random bookings beside a plain model of the rules page. The model calls
+// none of the game's rules. It's told only the luck: who's hurt, who's friends and who's spotted.
+import random
+import ./card { Deed, Finish }
+import ./cast { Performer }
+
+// `heats` has the heat in each week, from the night of the wrong.
+data Grudge { offender: Performer, victim: Performer, week: Int, heats: List<Int> }
+
+data Model {
+  friends: List<Pair>,
+  goodwill: Map<Performer, Int> = Map.of(Performer.all, who => (who, who.humility)),
+  fame: Map<Performer, Int> = Map.of(Performer.all, who => (who, who.first_fame)),
+  back_in_week: Map<Performer, Int> = Map.of(Performer.all, who => (who, 1)),
+  grudges: List<Grudge> = [],
+  allies: Set<Pair> = Set(),
+}
+
+fn Grudge.heat(self, week: Int) -> Int { @heats.get(week - @week) else 0 }
+
+fn Model.cost(self, bout: Bout) -> Int {
+  if @friends.has(Pair.of(bout.winner, bout.loser)) { return 0 }
+  base = match bout.finish {
+    :dirty => 1
+    :clean => 2
+    :squash => 4
+  }
+
+  if @fame[bout.winner] < @fame[bout.loser] { base + 1 } else { base }
+}
+
+fn Model.allows(self, bouts: [Bout], bout: Bout, week: Int) -> Bool {
+  names = bouts.map(other => other.winner) + bouts.map(other => other.loser)
+  bouts.size < 3
+    and bout.winner != bout.loser
+    and @cost(bout) <= @goodwill[bout.loser]
+    and [bout.winner, bout.loser].all(who => not names.has(who) and @back_in_week[who] <= week)
+}
+
+fn Model.wrong(edit self, offender: Performer, victim: Performer, week: Int, heats: [Int]) {
+  var grudge = Grudge { offender, victim, week, heats: copy heats }
+  if @allies.has(Pair.of(offender, victim)) { grudge.heats = [2, 9, 21, 38, 60, 40, 20] }
+  @allies.retain(pair => pair != Pair.of(offender, victim))
+  @grudges.push(grudge)
+}
+
+fn Model.update_goodwill(edit self, bouts: [Bout]) {
+  var working = Set<Performer>()
+  for bout in bouts {
+    @goodwill[bout.loser] -= @cost(bout)
+    @goodwill[bout.winner] = min(@goodwill[bout.winner] + 1, 6)
+    working.extend([bout.winner, bout.loser])
+    if bout.run_in is some(run_in) { working.add(run_in.intruder) }
+  }
+
+  for who in Performer.all {
+    if not working.has(who) and @goodwill[who] < who.humility { @goodwill[who] += 1 }
+  }
+}
+
+// Returns the heat that the bout settles.
+fn Model.watch(edit self, bout: Bout, week: Int) -> Int {
+  var heat = 0
+  if bout.finish is :dirty {
+    @wrong(bout.winner, bout.loser, week, [2, 8, 20, 13, 6])
+  } else {
+    for edit grudge in @grudges {
+      if grudge.victim != bout.winner or grudge.offender != bout.loser { continue }
+      heat += grudge.heat(week)
+      grudge.heats = []
+    }
+  }
+
+  if bout.finish is :squash or heat >= 20 { @fame[bout.winner] = min(@fame[bout.winner] + 1, 9) }
+  if bout.finish is :squash { @fame[bout.loser] = max(@fame[bout.loser] - 1, 1) }
+  run_in = bout.run_in else return heat
+  pair = Pair.of(run_in.intruder, run_in.target)
+  if run_in.deed is :attack {
+    @wrong(run_in.intruder, run_in.target, week, [1, 7, 16, 30, 20, 10])
+  } else if not @grudges.any(g => Pair.of(g.offender, g.victim) == pair and g.heat(week) > 0) {
+    @allies.add(pair)
+  }
+
+  heat
+}
+
+// Returns each bout's bonus.
+fn Model.show(edit self, card: Card, week: Int, heads: Int) -> List<Int> {
+  @update_goodwill(card.bouts)
+  if card.tape is some(tape) { @wrong(tape.offender, tape.victim, week, [7, 30, 20, 10]) }
+  var bonuses = List<Int>()
+  for index, bout in card.bouts {
+    halves = if bout.finish is :squash { 3 } else { 2 }
+    shares = if week == 12 or index == card.bouts.size - 1 { 2 } else { 1 }
+    bonuses.push(@watch(bout, week) * 5 * heads * halves * shares / 400)
+  }
+
+  bonuses
+}
+
+fn Model.hear(edit self, report: Report) {
+  for injury in report.aftermath.injuries {
+    @back_in_week[injury.who] = report.night.week + 1 + injury.sundays_out
+  }
+
+  for pair in report.exposed {
+    @grudges.retain(grudge => Pair.of(grudge.offender, grudge.victim) != pair)
+    @allies.add(pair)
+  }
+}
+
+fn Season.accepts(edit self, booking: Booking) -> Bool {
+  @book(booking) catch _ { return false }
+  true
+}
+
+fn anyone(edit rng: random.Rng) -> Performer { Performer.all[rng.below(8)] }
+
+fn book_at_random(edit game: Season, model: Model, edit rng: random.Rng) {
+  for _ in 0..rng.below(10) {
+    var bout = Bout {
+      winner: anyone(edit rng),
+      loser: anyone(edit rng),
+      finish: Finish.all[rng.below(3)],
+    }
+
+    if rng.below(2) == 0 and rng.choice(model.grudges) is some(grudge) {
+      bout = Bout { ..bout, winner: grudge.victim, loser: grudge.offender }
+    }
+
+    is_allowed = model.allows(game.card.bouts, bout, game.week)
+    expect game.accepts(:bout(bout)) == is_allowed
+
+    run_in = RunIn {
+      intruder: anyone(edit rng),
+      deed: Deed.all[rng.below(2)],
+      target: anyone(edit rng),
+    }
+
+    can_run_in = model.back_in_week[run_in.intruder] <= game.week and game.card.bouts.any(each => {
+      wrestlers = [each.winner, each.loser]
+      wrestlers.has(run_in.target) and not wrestlers.has(run_in.intruder)
+    })
+
+    expect game.accepts(:run_in(run_in)) == can_run_in
+    number = rng.below(4)
+    changes: List<Booking> = [
+      :play_tape(number),
+      :main_event(number),
+      :cut(number),
+      :cut_run_in(number),
+      :cut_tape,
+    ]
+    _ = game.accepts(changes[rng.below(changes.size)])
+  }
+}
+
+// Returns the season's bonuses.
+fn play_beside_model(seed: Int) -> Int {
+  var game = Season.new(seed), rng = random.stream(seed, 1), total = 0
+  var model = Model { friends: game.backstage.friends }
+  while not game.is_over() {
+    book_at_random(edit game, model, edit rng)
+    before = copy game
+    report = game.ring_bell()
+    heads = report.night.attendance
+    bonuses = model.show(before.card, before.week, heads)
+    expect report.night.reactions.map(reaction => reaction.bonus) == bonuses
+    pay = before.card.bouts.sum(bout => if bout.run_in is none { 60 } else { 80 })
+    expect game.fund == before.fund + 5 * heads + bonuses.sum() - 200 - pay
+    model.hear(report)
+    total += bonuses.sum()
+  }
+
+  total
+}
+
+test "bookings and bonuses match the model" (seed: Int) { expect play_beside_model(seed) >= 0 }
+
+test "the random seasons have plenty of revenge in them" {
+  expect List.filled_by(50, seed => play_beside_model(seed)).count(total => total > 0) >= 45
+}
