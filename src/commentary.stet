@@ -134,13 +134,18 @@ fn payoff(reaction: Reaction, week: Int) -> Text {
   "REVENGE! {grievance(reaction.settled)} That score is settled. {sound} The hat comes back with {dollars(reaction.bonus)}."
 }
 
-// Sums up one offender's wrongs, as in "Rex cheated Dot in week 1 and cheated Dot in week 2."
+// Sums up one offender's wrongs to one victim, as in "Rex cheated Dot in weeks 1 and 2."
 pub fn grievance(wrongs: [Wrong]) -> Text {
   require not wrongs.is_empty()
 
-  deeds =
-    wrongs.map(wrong => "{wrong.offense.verb} {wrong.victim.first_name()} in week {wrong.week}")
-  "{wrongs[0].offender.first_name()} {join_with_and(deeds)}."
+  var deeds = List<Text>()
+  for offense, alike in wrongs.group_by(wrong => wrong.offense) {
+    weeks = join_with_and(alike.map(wrong => "{wrong.week}"))
+    noun = if alike.size == 1 { "week" } else { "weeks" }
+    deeds.push("{offense.verb} {wrongs[0].victim.first_name()} in {noun} {weeks}")
+  }
+
+  "{wrongs[0].offender.first_name()} {deeds.join(", and ")}."
 }
 
 fn script(bout: Bout, turn: Int) -> Text {

@@ -24,9 +24,15 @@ test "one pair's wrongs add up, and the hottest feud comes first" {
   expect talk(memory_of(wrongs), 3) == """
     People are talking about
       Dot wants Rex: heat 28 this Sunday, building to 33 in week 4.
-        Rex cheated Dot in week 1 and cheated Dot in week 2.
+        Rex cheated Dot in weeks 1 and 2.
       Pip wants Rex: heat 20 this Sunday, RIPE NOW.
         Rex cheated Pip in week 1.
 
     """
 }
+
+expect grievance([
+  cheated,
+  Wrong { ..cheated, offense: :ambush, week: 2 },
+  Wrong { ..cheated, week: 3 },
+]) == "Rex cheated Dot in weeks 1 and 3, and ambushed Dot in week 2."
