@@ -101,3 +101,10 @@ test "an injury is announced, listed for the week and kept off the card" {
 }
 
 expect last_answer("skip;".repeat(10) + "skip").ends_with("every match pays like a main event.")
+
+test "any line gets an answer" (lines: List<Text>) {
+  var game = Session.new(1)
+  for line in lines {
+    if not game.is_over { expect not game.answer(line).is_empty() }
+  }
+}
