@@ -15,3 +15,19 @@ SPEC.md is a short brief. These are the readings that I chose.
 5. Nobody is booked for a loss that they'd refuse, or for two matches in a night.
 6. A grudge grows until its best night, and then goes stale.
 7. A booking that's turned down changes nothing.
+
+## Other rules
+The game's own `rules` page (src/help.stet) gives heat, bonuses, goodwill and what wins or loses regulars. These aren't on it.
+- A card has up to three matches, one run-in for each, and one tape. A second run-in for a match, or a second tape, replaces the first.
+- The last match is the main event. The tape opens the show, and goes back on the shelf if every match is cut.
+- A ticket is $5. Each star of a wrestler's fame (1 to 9) sells two, or four in the main event.
+- Rent is $200 even for a skipped week, each wrestler gets $30 and a run-in $20. The fund may go into debt, and the season goes on.
+- There are 60 regulars at first, and never fewer than 20. The more there are, the more it takes to keep them.
+- Revenge at a heat below 20 still uses up its wrongs, but earns no fame and can count as a rematch.
+- A victim who wins by cheating settles nothing, and starts a grudge the other way.
+- A save makes two performers allies, unless there's an open wrong between them. A betrayal ends the alliance.
+- Goodwill is at most 6. A run-in costs none, but it isn't a night off.
+- An injury comes to light after the show, and lasts one to three Sundays.
+- Each season has three pairs of real friends. If a pair is exposed, their feud is dropped, eight regulars leave, and the crowd counts them as allies. They can be exposed again.
+- The promoter starts with one tape, and gets another after about three weeks in five. A tape keeps until it's played, and plays once.
+- The ending depends on the fund: $9,000, $6,000, $3,000, $0, or debt.
