@@ -22,7 +22,7 @@ The game's own `rules` page (src/help.stet) gives heat, bonuses, goodwill and wh
 - The last match is the main event. The tape opens the show, and goes back on the shelf if every match is cut.
 - A ticket is $5. Each star of a wrestler's fame (1 to 9) sells two, or four in the main event.
 - Rent is $200 even for a skipped week, each wrestler gets $30 and a run-in $20. The fund may go into debt, and the season goes on.
-- There are 60 regulars at first, and never fewer than 20. The more there are, the more it takes to keep them.
+- There are 60 regulars at first, and never fewer than 20. Each Sunday, even a dark one, a seventh of them drift off. A match wins 2, and 1 more for every 4 points of heat that it settles, but a rematch loses 2. One or two surprises win 2 each, and more than that lose 3 in all. A forgotten wrong loses 2.
 - Revenge at a heat below 20 still uses up its wrongs, but earns no fame and can count as a rematch.
 - A victim who wins by cheating settles nothing, and starts a grudge the other way.
 - A save makes two performers allies, unless there's an open wrong between them. A betrayal ends the alliance.

@@ -1,5 +1,6 @@
-// Plays whole seasons of random bookings beside a plain model of the rules page. The model calls
-// none of the game's rules. It's told only the luck: who's hurt, who's friends and who's spotted.
+// Plays whole seasons of random bookings beside a plain model of the rules page and NOTES.md. The
+// model calls none of the game's rules. It's told only the luck: who's hurt, who's friends and
+// who's spotted.
 import random
 import ./card { Deed, Finish }
 import ./cast { Performer }
@@ -14,9 +15,19 @@ data Model {
   back_in_week: Map<Performer, Int> = Map.of(Performer.all, who => (who, 1)),
   grudges: List<Grudge> = [],
   allies: Set<Pair> = Set(),
+  regulars: Int = 60,
+  matches: List<(Pair, Int)> = [],  // who has met, and in which week
 }
 
 fn Grudge.heat(self, week: Int) -> Int { @heats.get(week - @week) else 0 }
+
+fn Model.open_grudges(self, week: Int) -> List<Grudge> {
+  @grudges.filter(grudge => grudge.heat(week) > 0)
+}
+
+fn Model.has_feud(self, pair: Pair, week: Int) -> Bool {
+  @open_grudges(week).any(grudge => Pair.of(grudge.offender, grudge.victim) == pair)
+}
 
 fn Model.cost(self, bout: Bout) -> Int {
   if @friends.has(Pair.of(bout.winner, bout.loser)) { return 0 }
@@ -77,24 +88,44 @@ fn Model.watch(edit self, bout: Bout, week: Int) -> Int {
   pair = Pair.of(run_in.intruder, run_in.target)
   if run_in.deed is :attack {
     @wrong(run_in.intruder, run_in.target, week, [1, 7, 16, 30, 20, 10])
-  } else if not @grudges.any(g => Pair.of(g.offender, g.victim) == pair and g.heat(week) > 0) {
+  } else if not @has_feud(pair, week) {
     @allies.add(pair)
   }
 
   heat
 }
 
+fn Model.heads(self, bouts: [Bout]) -> Int {
+  main_event = bouts.last() else return 0
+  stars = bouts.sum(bout => @fame[bout.winner] + @fame[bout.loser])
+  @regulars + 2 * stars + 2 * (@fame[main_event.winner] + @fame[main_event.loser])
+}
+
+// Returns the regulars that a bout wins, if it settles this much heat.
+fn Model.meet(edit self, bout: Bout, week: Int, heat: Int) -> Int {
+  pair = Pair.of(bout.winner, bout.loser)
+  is_recent = @matches.has((pair, week - 1)) or @matches.has((pair, week - 2))
+  @matches.push((pair, week))
+  if is_recent and heat < 20 { -2 } else { 2 + heat / 4 }
+}
+
 // Returns each bout's bonus.
 fn Model.show(edit self, card: Card, week: Int, heads: Int) -> List<Int> {
   @update_goodwill(card.bouts)
   if card.tape is some(tape) { @wrong(tape.offender, tape.victim, week, [7, 30, 20, 10]) }
-  var bonuses = List<Int>()
+  var bonuses = List<Int>(), won = 0
   for index, bout in card.bouts {
     halves = if bout.finish is :squash { 3 } else { 2 }
     shares = if week == 12 or index == card.bouts.size - 1 { 2 } else { 1 }
-    bonuses.push(@watch(bout, week) * 5 * heads * halves * shares / 400)
+    heat = @watch(bout, week)
+    bonuses.push(heat * 5 * heads * halves * shares / 400)
+    won += @meet(bout, week, heat)
   }
 
+  surprises = card.bouts.count(bout => bout.run_in is not none) + Int(card.tape is not none)
+  forgotten = @open_grudges(week).size - @open_grudges(week + 1).size
+  won += [0, 2, 4, -3, -3][surprises] - 2 * forgotten
+  @regulars = max(@regulars - @regulars / 7 + won, 20)
   bonuses
 }
 
@@ -104,8 +135,23 @@ fn Model.hear(edit self, report: Report) {
   }
 
   for pair in report.exposed {
+    expect @friends.has(pair) and @has_feud(pair, report.night.week + 1)
+    @regulars = max(@regulars - 8, 20)
     @grudges.retain(grudge => Pair.of(grudge.offender, grudge.victim) != pair)
     @allies.add(pair)
+  }
+}
+
+fn Model.check(self, game: Season) {
+  expect game.crowd.regulars == @regulars
+  expect Set.of(game.crowd.allies) == @allies
+  expect game.crowd.memory.open.map(wrong => (wrong.offender, wrong.victim, wrong.heat(game.week)))
+    == @open_grudges(game.week).map(each => (each.offender, each.victim, each.heat(game.week)))
+
+  for who in Performer.all {
+    expect game.crowd.fame_of(who) == @fame[who]
+    expect game.backstage.condition(who).goodwill == @goodwill[who]
+    expect game.backstage.condition(who).sundays_out == max(@back_in_week[who] - game.week, 0)
   }
 }
 
@@ -163,19 +209,23 @@ fn play_beside_model(seed: Int) -> Int {
     book_at_random(edit game, model, edit rng)
     before = copy game
     report = game.ring_bell()
-    heads = report.night.attendance
+    heads = model.heads(before.card.bouts)
+    expect report.night.attendance == heads
     bonuses = model.show(before.card, before.week, heads)
     expect report.night.reactions.map(reaction => reaction.bonus) == bonuses
     pay = before.card.bouts.sum(bout => if bout.run_in is none { 60 } else { 80 })
     expect game.fund == before.fund + 5 * heads + bonuses.sum() - 200 - pay
     model.hear(report)
+    model.check(game)
     total += bonuses.sum()
   }
 
   total
 }
 
-test "bookings and bonuses match the model" (seed: Int) { expect play_beside_model(seed) >= 0 }
+test "bookings, the gate and the crowd match the model" (seed: Int) {
+  expect play_beside_model(seed) >= 0
+}
 
 test "the random seasons have plenty of revenge in them" {
   expect List.filled_by(50, seed => play_beside_model(seed)).count(total => total > 0) >= 45
