@@ -1,8 +1,8 @@
 // Plays whole seasons of random bookings beside a plain model of the rules page and NOTES.md. The
-// model calls none of the game's rules. It's told only the luck: who's hurt, who's friends and
-// who's spotted.
+// model calls none of the game's rules. It's told only the luck: who's hurt, who's friends,
+// who's spotted and what's caught on tape.
 import random
-import ./card { Deed, Finish }
+import ./card { Deed, Finish, Tape }
 import ./cast { Performer }
 
 // `heats` has the heat in each week, from the night of the wrong.
@@ -10,6 +10,9 @@ data Grudge { offender: Performer, victim: Performer, week: Int, heats: List<Int
 
 data Model {
   friends: List<Pair>,
+  shelf: List<Tape>,
+  bouts: List<Bout> = [],
+  tape: Tape? = none,
   goodwill: Map<Performer, Int> = Map.of(Performer.all, who => (who, who.humility)),
   fame: Map<Performer, Int> = Map.of(Performer.all, who => (who, who.first_fame)),
   back_in_week: Map<Performer, Int> = Map.of(Performer.all, who => (who, 1)),
@@ -40,12 +43,44 @@ fn Model.cost(self, bout: Bout) -> Int {
   if @fame[bout.winner] < @fame[bout.loser] { base + 1 } else { base }
 }
 
-fn Model.allows(self, bouts: [Bout], bout: Bout, week: Int) -> Bool {
-  names = bouts.map(other => other.winner) + bouts.map(other => other.loser)
-  bouts.size < 3
+fn Model.allows(self, bout: Bout, week: Int) -> Bool {
+  names = @bouts.map(other => other.winner) + @bouts.map(other => other.loser)
+  @bouts.size < 3
     and bout.winner != bout.loser
     and @cost(bout) <= @goodwill[bout.loser]
     and [bout.winner, bout.loser].all(who => not names.has(who) and @back_in_week[who] <= week)
+}
+
+fn Model.interrupt(edit self, run_in: RunIn) -> Bool {
+  for edit bout in @bouts {
+    wrestlers = [bout.winner, bout.loser]
+    if wrestlers.has(run_in.target) and not wrestlers.has(run_in.intruder) {
+      bout.run_in = run_in
+      return true
+    }
+  }
+
+  false
+}
+
+// Returns whether the booking is accepted.
+fn Model.book(edit self, booking: Booking, week: Int) -> Bool {
+  match booking {
+    :bout(bout) if @allows(bout, week) => @bouts.push(bout)
+    :run_in(run_in) if @back_in_week[run_in.intruder] <= week => return @interrupt(run_in)
+    :cut(number) if 1 <= number <= @bouts.size => @bouts = @bouts[..number - 1] + @bouts[number..]
+    :cut_run_in(number) if @bouts.get(number - 1)?.run_in is not none =>
+      @bouts[number - 1].run_in = none
+    :main_event(number) if 1 <= number <= @bouts.size =>
+      @bouts = @bouts[..number - 1] + @bouts[number..] + [@bouts[number - 1]]
+    :play_tape(number) if 1 <= number <= @shelf.size and not @bouts.is_empty() =>
+      @tape = @shelf[number - 1]
+    :cut_tape if @tape is not none => @tape = none
+    else => return false
+  }
+
+  if @bouts.is_empty() { @tape = none }
+  true
 }
 
 fn Model.wrong(edit self, offender: Performer, victim: Performer, week: Int, heats: [Int]) {
@@ -110,19 +145,25 @@ fn Model.meet(edit self, bout: Bout, week: Int, heat: Int) -> Int {
 }
 
 // Returns each bout's bonus.
-fn Model.show(edit self, card: Card, week: Int, heads: Int) -> List<Int> {
-  @update_goodwill(card.bouts)
-  if card.tape is some(tape) { @wrong(tape.offender, tape.victim, week, [7, 30, 20, 10]) }
+fn Model.show(edit self, week: Int, heads: Int) -> List<Int> {
+  bouts = replace(edit @bouts, [])
+  tape = @tape.take()
+  @update_goodwill(bouts)
+  if tape is some(played) {
+    @wrong(played.offender, played.victim, week, [7, 30, 20, 10])
+    @shelf = @shelf.filter(other => other != played)
+  }
+
   var bonuses = List<Int>(), won = 0
-  for index, bout in card.bouts {
+  for index, bout in bouts {
     halves = if bout.finish is :squash { 3 } else { 2 }
-    shares = if week == 12 or index == card.bouts.size - 1 { 2 } else { 1 }
+    shares = if week == 12 or index == bouts.size - 1 { 2 } else { 1 }
     heat = @watch(bout, week)
     bonuses.push(heat * 5 * heads * halves * shares / 400)
     won += @meet(bout, week, heat)
   }
 
-  surprises = card.bouts.count(bout => bout.run_in is not none) + Int(card.tape is not none)
+  surprises = bouts.count(bout => bout.run_in is not none) + Int(tape is not none)
   forgotten = @open_grudges(week).size - @open_grudges(week + 1).size
   won += [0, 2, 4, -3, -3][surprises] - 2 * forgotten
   @regulars = max(@regulars - @regulars / 7 + won, 20)
@@ -130,6 +171,7 @@ fn Model.show(edit self, card: Card, week: Int, heads: Int) -> List<Int> {
 }
 
 fn Model.hear(edit self, report: Report) {
+  if report.aftermath.new_tape is some(tape) { @shelf.push(tape) }
   for injury in report.aftermath.injuries {
     @back_in_week[injury.who] = report.night.week + 1 + injury.sundays_out
   }
@@ -143,6 +185,7 @@ fn Model.hear(edit self, report: Report) {
 }
 
 fn Model.check(self, game: Season) {
+  expect game.card.bouts.is_empty() and game.backstage.tapes == @shelf
   expect game.crowd.regulars == @regulars
   expect Set.of(game.crowd.allies) == @allies
   expect game.crowd.memory.open.map(wrong => (wrong.offender, wrong.victim, wrong.heat(game.week)))
@@ -162,7 +205,12 @@ fn Season.accepts(edit self, booking: Booking) -> Bool {
 
 fn anyone(edit rng: random.Rng) -> Performer { Performer.all[rng.below(8)] }
 
-fn book_at_random(edit game: Season, model: Model, edit rng: random.Rng) {
+fn book_in_both(edit game: Season, edit model: Model, booking: Booking) {
+  expect game.accepts(booking) == model.book(booking, game.week)
+  expect game.card.bouts == model.bouts and game.card.tape == model.tape
+}
+
+fn book_at_random(edit game: Season, edit model: Model, edit rng: random.Rng) {
   for _ in 0..rng.below(10) {
     var bout = Bout {
       winner: anyone(edit rng),
@@ -174,44 +222,38 @@ fn book_at_random(edit game: Season, model: Model, edit rng: random.Rng) {
       bout = Bout { ..bout, winner: grudge.victim, loser: grudge.offender }
     }
 
-    is_allowed = model.allows(game.card.bouts, bout, game.week)
-    expect game.accepts(:bout(bout)) == is_allowed
-
     run_in = RunIn {
       intruder: anyone(edit rng),
       deed: Deed.all[rng.below(2)],
       target: anyone(edit rng),
     }
 
-    can_run_in = model.back_in_week[run_in.intruder] <= game.week and game.card.bouts.any(each => {
-      wrestlers = [each.winner, each.loser]
-      wrestlers.has(run_in.target) and not wrestlers.has(run_in.intruder)
-    })
-
-    expect game.accepts(:run_in(run_in)) == can_run_in
-    number = rng.below(4)
+    number = rng.below(5)
     changes: List<Booking> = [
-      :play_tape(number),
+      :play_tape(rng.below(model.shelf.size + 2)),
       :main_event(number),
       :cut(number),
       :cut_run_in(number),
       :cut_tape,
     ]
-    _ = game.accepts(changes[rng.below(changes.size)])
+
+    book_in_both(edit game, edit model, :bout(bout))
+    book_in_both(edit game, edit model, :run_in(run_in))
+    book_in_both(edit game, edit model, changes[rng.below(changes.size)])
   }
 }
 
 // Returns the season's bonuses.
 fn play_beside_model(seed: Int) -> Int {
   var game = Season.new(seed), rng = random.stream(seed, 1), total = 0
-  var model = Model { friends: game.backstage.friends }
+  var model = Model { friends: game.backstage.friends, shelf: game.backstage.tapes }
   while not game.is_over() {
-    book_at_random(edit game, model, edit rng)
+    book_at_random(edit game, edit model, edit rng)
     before = copy game
     report = game.ring_bell()
-    heads = model.heads(before.card.bouts)
+    heads = model.heads(model.bouts)
     expect report.night.attendance == heads
-    bonuses = model.show(before.card, before.week, heads)
+    bonuses = model.show(before.week, heads)
     expect report.night.reactions.map(reaction => reaction.bonus) == bonuses
     pay = before.card.bouts.sum(bout => if bout.run_in is none { 60 } else { 80 })
     expect game.fund == before.fund + 5 * heads + bonuses.sum() - 200 - pay
