@@ -9,7 +9,7 @@ SPEC.md is a short brief. These are the readings that I chose.
 
 ## Rules that must always hold
 1. A revenge match only earns a bonus for a wrong that the audience saw.
-2. No wrong pays off twice.
+2. No wrong pays off twice, and no tape is played twice.
 3. A backstage secret does nothing to the crowd or the gate until it's revealed.
 4. Nobody who's injured is on the card.
 5. Nobody is booked for a loss that they'd refuse, or for two matches in a night.
@@ -29,5 +29,5 @@ The game's own `rules` page (src/help.stet) gives heat, bonuses, goodwill and wh
 - Goodwill is at most 6. A run-in costs none, but it isn't a night off.
 - An injury comes to light after the show, and lasts one to three Sundays.
 - Each season has three pairs of real friends. If a pair is exposed, their feud is dropped, eight regulars leave, and the crowd counts them as allies. They can be exposed again.
-- The promoter starts with one tape, and gets another after about three weeks in five. A tape keeps until it's played, and plays once.
+- The promoter starts with one tape, and gets another after about three weeks in five. A tape keeps until it's played, and plays once. The same two people can be caught again, but the offender never repeats a prank on a victim once it has been shown.
 - The ending depends on the fund: $9,000, $6,000, $3,000, $0, or debt.

@@ -18,7 +18,8 @@ pub data Condition { goodwill: Size, wear: Size = 0, sundays_out: Size = 0 }
 pub type Backstage {
   conditions: [Condition; 8],
   pub readonly friends: List<Pair>,
-  pub readonly tapes: List<Tape> = [],
+  pub readonly tapes: List<Tape> = [],  // on the shelf
+  pub readonly played: List<Tape> = [],
   rng: random.Rng,
 }
 
@@ -92,13 +93,17 @@ pub fn Backstage.work(edit self, card: Card, crowd: Crowd) -> Aftermath {
     }
   }
 
-  if card.tape is some(played) { @tapes.retain(tape => tape != played) }
+  if card.tape is some(shown) {
+    @tapes.retain(tape => tape != shown)
+    @played.push(shown)
+  }
+
   if @rng.below(100) < new_tape_percent { aftermath.new_tape = @catch_prank() }
   aftermath
 }
 
 // Adds a tape, and returns it. Real friends don't do this to each other, and the janitor doesn't
-// bother with a second tape of the same two people.
+// bother with a second tape of the same two people, or with a prank that has been shown.
 fn Backstage.catch_prank(edit self) -> Tape? {
   var candidates = List<Tape>()
   prank = Prank.all[@rng.below(Prank.all.size)]
@@ -113,6 +118,7 @@ fn Backstage.catch_prank(edit self) -> Tape? {
   }
 
   tape = try @rng.choice(candidates)
+  if @played.has(tape) { return none }
   @tapes.push(tape)
   tape
 }
