@@ -22,6 +22,10 @@ pub type Backstage {
   pub readonly played: List<Tape> = [],
   rng: random.Rng,
 }
+  // A tape is on the shelf or has been played, never both, and never twice.
+  claim every tape: Tape {
+    @tapes.count(each => each == tape) + @played.count(each => each == tape) <= 1
+  }
 
 // Why a performer can't or won't do what's written.
 pub type Refusal =
@@ -82,6 +86,12 @@ pub fn Backstage.require_consent(self, bout: Bout, crowd: Crowd) {
 // Works a card that everyone has consented to. `crowd` is as it was when they did. They all finish
 // the show, and injuries come to light afterward.
 pub fn Backstage.work(edit self, card: Card, crowd: Crowd) -> Aftermath {
+  proved require if card.tape is some(shown) { @tapes.has(shown) }
+
+  // The card's tape goes on the record, and the others stay on the shelf.
+  claim @played == old @played + listed(card.tape)
+  claim @tapes == (old @tapes).filter(tape => card.tape != tape) + listed(result.new_tape)
+
   for bout in card.bouts { @settle_pride(bout, crowd) }
   var aftermath = Aftermath {}
   for who in Performer.all {
@@ -102,13 +112,23 @@ pub fn Backstage.work(edit self, card: Card, crowd: Crowd) -> Aftermath {
   aftermath
 }
 
+pub spec fn listed(tape: Tape?) -> [Tape] {
+  if tape is some(one) { [one] } else { [] }
+}
+
 // Adds a tape, and returns it. Real friends don't do this to each other, and the janitor doesn't
 // bother with a second tape of the same two people, or with a prank that has been shown.
 fn Backstage.catch_prank(edit self) -> Tape? {
+  claim @tapes == old @tapes + listed(result)
+
   var candidates = List<Tape>()
   prank = Prank.all[@rng.below(Prank.all.size)]
   for offender in Performer.all {
+    invariant every candidate in candidates { not @tapes.has(candidate) }
+
     for victim in Performer.all {
+      invariant every candidate in candidates { not @tapes.has(candidate) }
+
       pair = Pair.of(offender, victim)
       is_on_tape = @tapes.any(tape => Pair.of(tape.offender, tape.victim) == pair)
       if offender != victim and not @friends.has(pair) and not is_on_tape {

@@ -86,6 +86,7 @@ pub fn Crowd.watch(edit self, card: Card, week: Int) -> Night {
   // Every wrong that's paid for goes on the record, where Memory's claim lets it stand only once.
   claim @memory.avenged
     == old @memory.avenged + result.reactions.flat_map(reaction => reaction.settled)
+  claim result.screening?.tape == card.tape
   claim result.reactions.map(reaction => reaction.bout) == card.bouts
   claim every reaction in result.reactions { reaction.is_earned() }
 

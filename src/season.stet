@@ -1,5 +1,5 @@
 // One game. Every change to it goes through the methods here.
-import ./backstage { Aftermath, Backstage }
+import ./backstage { Aftermath, Backstage, listed }
 import ./calendar { last_week }
 import ./card { Bout, Card, Mistake, RunIn }
 import ./cast { Pair }
@@ -38,6 +38,8 @@ pub type Season {
   claim every bout in @card.bouts {
     @backstage.sting(bout, @crowd) <= @backstage.condition(bout.loser).goodwill
   }
+  // Only a tape that's still on the shelf can be played.
+  claim if @card.tape is some(tape) { @backstage.tapes.has(tape) }
 
 // All that came of one Sunday.
 pub data Report {
@@ -104,6 +106,11 @@ pub fn Season.ring_bell(edit self) -> Report {
   claim @crowd.memory.seen.size == old @crowd.memory.seen.size + (old @card).wrong_count()
   claim @crowd.memory.avenged
     == old @crowd.memory.avenged + result.night.reactions.flat_map(reaction => reaction.settled)
+
+  // The tape that the crowd sees is the card's, and it's never been played before.
+  claim result.night.screening?.tape == old @card.tape
+  claim if result.night.screening is some(shown) { not (old @backstage.played).has(shown.tape) }
+  claim @backstage.played == old @backstage.played + listed(old @card.tape)
 
   card = replace(edit @card, Card.new())
   aftermath = @backstage.work(card, @crowd)
