@@ -22,6 +22,7 @@ pub type Backstage {
   pub readonly played: List<Tape> = [],
   rng: random.Rng,
 }
+  claim every pair: Pair { @friends.count(each => each == pair) <= 1 }
   // A tape is on the shelf or has been played, never both, and never twice.
   claim every tape: Tape {
     @tapes.count(each => each == tape) + @played.count(each => each == tape) <= 1
@@ -46,6 +47,15 @@ pub fn Backstage.new(seed: Int) -> Backstage {
   for who in Performer.all { conditions[Int(who)].goodwill = who.humility }
   chosen = rng.sample(Performer.all, 2 * friendship_count)
   friends = chosen.chunks(2).map(two => Pair.of(two[0], two[1]))
+  prove chosen.size == 6
+  prove every j in 0..6 {
+    every i in 0..j { chosen[i] != chosen[j] }
+  }
+
+  prove friends.size == 3
+  prove every i in 0..3 { friends[i] == Pair.of(chosen[2 * i], chosen[2 * i + 1]) }
+  prove friends[0] != friends[1] and friends[0] != friends[2] and friends[1] != friends[2]
+  prove friends == [friends[0], friends[1], friends[2]]
   var backstage = Backstage { conditions, friends, rng }
   _ = backstage.catch_prank()
   backstage
@@ -145,6 +155,12 @@ fn Backstage.catch_prank(edit self) -> Tape? {
 
 // Returns the feuding friends who are seen together this week.
 pub fn Backstage.spot_friends(edit self, crowd: Crowd) -> List<Pair> {
+  claim every pair: Pair {
+    result.count(each => each == pair) <= @friends.count(each => each == pair)
+  }
+
+  claim every pair in result { crowd.memory.has_feud(pair) }
+
   var spotted = List<Pair>()
   for pair in @friends {
     if crowd.memory.has_feud(pair) and @rng.below(100) < spotted_percent { spotted.push(pair) }

@@ -104,3 +104,17 @@ test "only friends who are feuding get spotted, about one week in five" {
   for _ in 0..1000 { spotted.extend(locker_room.spot_friends(audience)) }
   expect 150 <= spotted.size <= 250 and spotted.all(pair => pair == Pair.of(:dot, :rex))
 }
+
+test "the tapes on the shelf have no part in who's hurt or spotted" (seed: Int) {
+  friends: List<Pair> = [Pair.of(:dot, :rex)]
+  var audience = Crowd.new(), card = Card.new()
+  card.add(Bout { ..dot_beats_rex, finish: :dirty })
+  _ = audience.watch(card, 1)
+
+  var stocked = Backstage { ..Backstage.new(seed), friends }
+  for _ in 0..12 {
+    var bare = Backstage { ..stocked, tapes: [] }
+    expect bare.work(card, audience).injuries == stocked.work(card, audience).injuries
+    expect bare.spot_friends(audience) == stocked.spot_friends(audience)
+  }
+}

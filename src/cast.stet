@@ -19,6 +19,10 @@ pub fn Performer.first_name(self) -> Str { @ring_name.cut(' ').0 }
 pub type Pair { pub readonly first: Performer, pub readonly second: Performer }
 
 pub fn Pair.of(one: Performer, other: Performer) -> Pair {
+  claim (result.first, result.second) == (one, other)
+    or (result.first, result.second) == (other, one)
+  claim Int(result.first) <= Int(result.second)
+
   if Int(one) <= Int(other) {
     Pair { first: one, second: other }
   } else {

@@ -115,10 +115,41 @@ pub fn Crowd.watch(edit self, card: Card, week: Int) -> Night {
 }
 
 // Word gets out that two enemies are really friends. Their feud is over, and they count as allies.
-pub fn Crowd.learn_of_friendship(edit self, pair: Pair) {
-  @memory.dismiss(pair)
-  @allies.push_unique(pair)
-  @change_regulars(-fans_lost_per_exposure)
+pub fn Crowd.learn_of_friendships(edit self, pairs: [Pair]) {
+  // Each costs eight regulars, and ends that feud unpaid. The rest is left as it was.
+  claim @regulars == max(old @regulars - 8 * pairs.size, 20)
+  claim every wrong: Wrong {
+    is_dropped = pairs.has(Pair.of(wrong.offender, wrong.victim))
+    @memory.open.count_of(wrong) == if is_dropped { 0 } else { (old @memory.open).count_of(wrong) }
+  }
+
+  claim @memory.seen == old @memory.seen and @memory.avenged == old @memory.avenged
+  claim every pair: Pair {
+    @allies.has(pair) == ((old @allies).has(pair) or pairs.has(pair))
+  }
+
+  claim @fame == old @fame and identical(@last_met, old @last_met)
+
+  for at, pair in pairs {
+    invariant @regulars == max(old @regulars - 8 * at, 20)
+    invariant every wrong: Wrong {
+      is_dropped = pairs[..at].has(Pair.of(wrong.offender, wrong.victim))
+      @memory.open.count_of(wrong)
+        == if is_dropped { 0 } else { (old @memory.open).count_of(wrong) }
+    }
+
+    invariant every each: Pair {
+      @allies.has(each) == ((old @allies).has(each) or pairs[..at].has(each))
+    }
+
+    prove every each: Pair {
+      pairs[..at + 1].has(each) == (pairs[..at].has(each) or each == pair)
+    }
+
+    @memory.dismiss(pair)
+    @allies.push_unique(pair)
+    @change_regulars(-fans_lost_per_exposure)
+  }
 }
 
 // Each name on the poster brings its own fans, and twice as many for the main event.

@@ -154,7 +154,7 @@ test "an exposed friendship ends that feud, and no other" {
   var crowd = Crowd.new()
   _ = crowd.see(1, [rex_cheats_dot, Bout { ..sal_beats_pip, finish: :dirty }])
   regulars = crowd.regulars
-  crowd.learn_of_friendship(Pair.of(:dot, :rex))
+  crowd.learn_of_friendships([Pair.of(:dot, :rex)])
   expect crowd.regulars == regulars - 8 and crowd.allies == [Pair.of(:dot, :rex)]
   night = crowd.see(3, [dot_beats_rex, Bout { winner: :pip, loser: :sal, finish: :clean }])
   expect night.reactions[0].bonus == 0 and night.reactions[1].bonus > 0

@@ -86,10 +86,24 @@ pub fn Season.book(edit self, booking: Booking) {
 pub fn Season.ring_bell(edit self) -> Report {
   require not @is_over()
 
-  // Nothing backstage has a part in the show or the gate, or in the crowd unless it gets out.
+  // Nothing backstage has a part in the show, the gate or the crowd, but the friendships that get
+  // out.
   claim result.night == seen_from_the_seats(old @crowd, old @card, old @week).0
-  claim if result.exposed.is_empty() {
-    identical(@crowd, seen_from_the_seats(old @crowd, old @card, old @week).1)
+  claim identical(
+    @crowd,
+    after_hearing(seen_from_the_seats(old @crowd, old @card, old @week).1, result.exposed),
+  )
+
+  // Only real friends are exposed, once in a night, and only if the show left their feud open.
+  claim @backstage.friends == old @backstage.friends
+  claim every pair in result.exposed {
+    @backstage.friends.has(pair) and result.exposed.count(each => each == pair) == 1
+  }
+
+  claim every pair in result.exposed {
+    any wrong in seen_from_the_seats(old @crowd, old @card, old @week).1.memory.open {
+      Pair.of(wrong.offender, wrong.victim) == pair
+    }
   }
 
   // The fund gets the tickets and the bonuses, less the costs, and nothing else.
@@ -116,7 +130,7 @@ pub fn Season.ring_bell(edit self) -> Report {
   aftermath = @backstage.work(card, @crowd)
   night = @crowd.watch(card, @week)
   exposed = @backstage.spot_friends(@crowd)
-  for pair in exposed { @crowd.learn_of_friendship(pair) }
+  @crowd.learn_of_friendships(exposed)
   report = Report { night, costs: costs_of(card), aftermath, exposed }
   @fund += night.gate() - report.costs
   @week += 1
@@ -131,4 +145,10 @@ fn costs_of(card: Card) -> Int {
 fn seen_from_the_seats(take audience: Crowd, card: Card, week: Int) -> (Night, Crowd) {
   night = audience.watch(card, week)
   (night, audience)
+}
+
+// This crowd, once it has heard of these friendships and of no other secret.
+fn after_hearing(take audience: Crowd, exposed: [Pair]) -> Crowd {
+  audience.learn_of_friendships(exposed)
+  audience
 }
