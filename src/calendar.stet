@@ -2,4 +2,6 @@
 
 pub const last_week = 12
 
+pub type Week = Int where 1 <= it <= last_week
+
 pub fn is_finale(week: Int) -> Bool { week == last_week }

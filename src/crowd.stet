@@ -1,6 +1,6 @@
 // The audience. All that it knows comes from the cards that it has watched, and from secrets
 // that got out.
-import ./calendar
+import ./calendar { Week }
 import ./card { Bout, Card, Finish, RunIn, Tape }
 import ./cast { Pair, Performer }
 import ./memory { Memory, Offense, Wrong, total_heat }
@@ -25,7 +25,7 @@ pub type Crowd {
 }
 
 // When a bout goes on, and in front of how many.
-data Stage { week: Int, attendance: Size, has_top_billing: Bool }
+data Stage { week: Week, attendance: Size, has_top_billing: Bool }
 
 // What a run-in means to the crowd. It's suspicious when one enemy saves another.
 pub type Surprise = ambush | betrayal | alliance | suspicious
@@ -47,6 +47,17 @@ pub spec fn Reaction.is_earned(self) -> Bool {
   }
 }
 
+// Everyone pays a nickel for each point of heat in the wrongs that were settled, and for nothing
+// else. A squash pays half as much again, and a match without top billing pays half.
+pub spec fn Reaction.due_bonus(self, week: Int, attendance: Int, has_top_billing: Bool) -> Int {
+  cents = 5 * @settled.sum(wrong => wrong.due_heat(week)) * attendance
+  if @bout.finish is :squash {
+    if has_top_billing { 3 * cents / 200 } else { 3 * cents / 400 }
+  } else {
+    if has_top_billing { cents / 100 } else { cents / 200 }
+  }
+}
+
 // A tape that was played, and what the crowd called the wrong on it.
 pub data Screening { tape: Tape, offense: Offense }
 
@@ -63,7 +74,11 @@ pub fn Night.ticket_money(self) -> Int { @attendance * ticket_price }
 
 pub fn Night.bonus(self) -> Int { @reactions.sum(reaction => reaction.bonus) }
 
-pub fn Night.gate(self) -> Int { @ticket_money() + @bonus() }
+pub fn Night.gate(self) -> Int {
+  claim result == 5 * @attendance + @reactions.sum(reaction => reaction.bonus)
+
+  @ticket_money() + @bonus()
+}
 
 pub fn Crowd.new() -> Crowd {
   var fame: [Fame; 8] = [1; 8]
@@ -73,7 +88,7 @@ pub fn Crowd.new() -> Crowd {
 
 pub fn Crowd.fame_of(self, performer: Performer) -> Int { @fame[Int(performer)] }
 
-pub fn Crowd.watch(edit self, card: Card, week: Int) -> Night {
+pub fn Crowd.watch(edit self, card: Card, week: Week) -> Night {
   // The crowd comes to know of no wrong but those that are acted out or played on tape tonight.
   claim every wrong: Wrong {
     if wrong.week != week or not card.shows_wrong(wrong.offender, wrong.victim) {
@@ -89,6 +104,12 @@ pub fn Crowd.watch(edit self, card: Card, week: Int) -> Night {
   claim result.screening?.tape == card.tape
   claim result.reactions.map(reaction => reaction.bout) == card.bouts
   claim every reaction in result.reactions { reaction.is_earned() }
+
+  // The main event has top billing, and so has every match of the finale.
+  claim every index, reaction in result.reactions {
+    has_top_billing = index == card.bouts.size - 1 or week == 12
+    reaction.bonus == reaction.due_bonus(week, result.attendance, has_top_billing)
+  }
 
   attendance = @turnout(card)
   screening = card.tape.map(tape => Screening {
@@ -166,6 +187,7 @@ fn Crowd.turnout(self, card: Card) -> Int {
 
 fn Crowd.watch_bout(edit self, bout: Bout, stage: Stage) -> Reaction {
   claim result.is_earned()
+  claim result.bonus == result.due_bonus(stage.week, stage.attendance, stage.has_top_billing)
 
   week = stage.week
   pair = Pair.of(bout.winner, bout.loser)
@@ -194,7 +216,7 @@ fn Crowd.watch_bout(edit self, bout: Bout, stage: Stage) -> Reaction {
   }
 }
 
-fn Crowd.watch_run_in(edit self, run_in: RunIn, week: Int) -> Surprise {
+fn Crowd.watch_run_in(edit self, run_in: RunIn, week: Week) -> Surprise {
   match run_in.deed {
     :attack => {
       offense = @witness(run_in.intruder, run_in.target, :ambush, week)
@@ -216,7 +238,7 @@ fn Crowd.witness(
   offender: Performer,
   victim: Performer,
   act: Offense,
-  week: Int,
+  week: Week,
 ) -> Offense {
   pair = Pair.of(offender, victim)
   offense: Offense = if @allies.has(pair) { :betrayal } else { act }

@@ -1,7 +1,7 @@
 const dot_beats_rex = Bout { winner: :dot, loser: :rex, finish: :clean }
 const sal_beats_pip = Bout { winner: :sal, loser: :pip, finish: :clean }
 
-fn Crowd.see(edit self, week: Int, bouts: [Bout]) -> Night {
+fn Crowd.see(edit self, week: Week, bouts: [Bout]) -> Night {
   var card = Card.new()
   for bout in bouts { card.add(bout) }
   @watch(card, week)

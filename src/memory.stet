@@ -1,4 +1,5 @@
 // What the crowd remembers: who wronged whom, and which scores are still to be settled.
+import ./calendar { Week }
 import ./cast { Pair, Performer }
 
 // A worse wrong is worth more at its peak, and takes more weeks to get there.
@@ -11,16 +12,30 @@ pub table Offense | peak_heat: Int | weeks_to_ripen: Int | verb: Str {
 
 const weeks_to_fade = 3
 
-pub data Wrong { offender: Performer, victim: Performer, offense: Offense, week: Int }
+pub data Wrong { offender: Performer, victim: Performer, offense: Offense, week: Week }
 
 pub fn Wrong.best_week(self) -> Int { @week + @offense.weeks_to_ripen }
 
 pub fn Wrong.stale_week(self) -> Int { @best_week() + weeks_to_fade }
 
+// The heat that a wrong should have in each week, from the night that it's seen. The figures are
+// written out, so that the claims don't rest on the formula that they check.
+pub spec fn Wrong.due_heat(self, week: Int) -> Int {
+  heats: [Int] = match @offense {
+    :sabotage => [7, 30, 20, 10]
+    :cheating => [2, 8, 20, 13, 6]
+    :ambush => [1, 7, 16, 30, 20, 10]
+    :betrayal => [2, 9, 21, 38, 60, 40, 20]
+  }
+
+  heats.get(week - @week) else 0
+}
+
 // How badly the crowd wants to see this wrong avenged. It climbs slowly at first, so that waiting
 // for the best week is worth the risk.
 pub fn Wrong.heat(self, week: Int) -> Int {
   require week >= @week
+  claim result == @due_heat(week)
   claim 0 <= result <= @offense.peak_heat
   claim (result == 0) == (week >= @stale_week())
 
@@ -42,6 +57,7 @@ pub proof fn heat_grows_and_then_goes_stale(wrong: Wrong, week: Int, next_week: 
 
 pub fn total_heat(wrongs: [Wrong], week: Int) -> Int {
   claim result >= 0
+  claim result == wrongs.sum(wrong => wrong.due_heat(week))
 
   wrongs.sum(wrong => wrong.heat(week))
 }

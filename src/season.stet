@@ -1,6 +1,6 @@
 // One game. Every change to it goes through the methods here.
 import ./backstage { Aftermath, Backstage, listed }
-import ./calendar { last_week }
+import ./calendar { Week, last_week }
 import ./card { Bout, Card, Mistake, RunIn }
 import ./cast { Pair }
 import ./crowd { Crowd, Night }
@@ -28,6 +28,7 @@ pub type Season {
   pub readonly crowd: Crowd = Crowd.new(),
   pub readonly backstage: Backstage,
 }
+  claim 1 <= @week <= last_week + 1
   // Nobody who's injured is on the card.
   claim every bout in @card.bouts {
     @backstage.condition(bout.winner).sundays_out == 0
@@ -142,7 +143,7 @@ fn costs_of(card: Card) -> Int {
 }
 
 // What this crowd makes of this card, and the crowd that goes home. It's given no secret.
-fn seen_from_the_seats(take audience: Crowd, card: Card, week: Int) -> (Night, Crowd) {
+fn seen_from_the_seats(take audience: Crowd, card: Card, week: Week) -> (Night, Crowd) {
   night = audience.watch(card, week)
   (night, audience)
 }
