@@ -64,6 +64,18 @@ pub type Card { pub readonly bouts: List<Bout> = [], pub readonly tape: Tape? = 
     @bouts.count(bout => bout.winner == performer or bout.loser == performer) <= 1
   }
 
+pub proof fn nobody_wins_twice(card: Card, index: Int) {
+  require 0 <= index < card.bouts.size
+  claim every earlier in 0..index { card.bouts[earlier].winner != card.bouts[index].winner }
+
+  who = card.bouts[index].winner
+  count_join(
+    card.bouts[..index],
+    card.bouts[index..],
+    bout => bout.winner == who or bout.loser == who,
+  )
+}
+
 pub fn Card.new() -> Card { Card {} }
 
 pub fn Card.has_wrestler(self, performer: Performer) -> Bool {

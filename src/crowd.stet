@@ -1,7 +1,7 @@
 // The audience. All that it knows comes from the cards that it has watched, and from secrets
 // that got out.
 import ./calendar { Week }
-import ./card { Bout, Card, Finish, RunIn, Tape }
+import ./card { Bout, Card, Finish, RunIn, Tape, nobody_wins_twice }
 import ./cast { Pair, Performer }
 import ./memory { Memory, Offense, Wrong, total_heat }
 
@@ -40,11 +40,16 @@ pub data Reaction {
   surprise: Surprise?,   // what the run-in meant
 }
 
-// There's no bonus without a wrong, and only the victim's honest win over the offender settles one.
+// Revenge is the victim's honest win over the offender.
+pub spec fn avenges(bout: Bout, wrong: Wrong) -> Bool {
+  wrong.victim == bout.winner and wrong.offender == bout.loser and bout.finish is not :dirty
+}
+
+// There's no bonus without a wrong, and only revenge settles one.
 pub spec fn Reaction.is_earned(self) -> Bool {
-  @bonus >= 0 and (@bonus == 0 or not @settled.is_empty()) and every wrong in @settled {
-    wrong.victim == @bout.winner and wrong.offender == @bout.loser and @bout.finish is not :dirty
-  }
+  @bonus >= 0
+    and (@bonus == 0 or not @settled.is_empty())
+    and every wrong in @settled { avenges(@bout, wrong) }
 }
 
 // Everyone pays a nickel for each point of heat in the wrongs that were settled, and for nothing
@@ -111,6 +116,29 @@ pub fn Crowd.watch(edit self, card: Card, week: Week) -> Night {
     reaction.bonus == reaction.due_bonus(week, result.attendance, has_top_billing)
   }
 
+  // Only a wrong that's still on the crowd's list, or that's shown tonight, can be settled.
+  claim every reaction in result.reactions {
+    every wrong in reaction.settled { (old @memory.open).has(wrong) or wrong.week == week }
+  }
+
+  // The victim's honest win settles all that's on the list against the offender.
+  claim every reaction in result.reactions {
+    every wrong in old @memory.open {
+      if avenges(reaction.bout, wrong) { reaction.settled.has(wrong) }
+    }
+  }
+
+  // Any other wrong stays on the list for just as long as it has heat.
+  claim every wrong in old @memory.open {
+    if wrong.due_heat(week + 1) > 0 and not card.bouts.any(bout => avenges(bout, wrong)) {
+      @memory.open.has(wrong)
+    }
+  }
+
+  claim if every wrong in old @memory.open { wrong.week <= week } {
+    every wrong in @memory.open { wrong.due_heat(week + 1) > 0 }
+  }
+
   attendance = @turnout(card)
   screening = card.tape.map(tape => Screening {
     tape,
@@ -119,6 +147,23 @@ pub fn Crowd.watch(edit self, card: Card, week: Week) -> Night {
 
   var reactions = List<Reaction>()
   for index, bout in card.bouts {
+    invariant reactions.size == index
+    invariant every wrong in @memory.open { (old @memory.open).has(wrong) or wrong.week == week }
+    invariant every reaction in reactions {
+      every wrong in reaction.settled { (old @memory.open).has(wrong) or wrong.week == week }
+    }
+
+    invariant every wrong in old @memory.open {
+      @memory.open.has(wrong) or any earlier in 0..index { avenges(card.bouts[earlier], wrong) }
+    }
+
+    invariant every reaction in reactions {
+      every wrong in old @memory.open {
+        if avenges(reaction.bout, wrong) { reaction.settled.has(wrong) }
+      }
+    }
+
+    proof nobody_wins_twice(card, index)
     has_top_billing = card.is_main_event(index) or calendar.is_finale(week)
     reactions.push(@watch_bout(bout, Stage { week, attendance, has_top_billing }))
   }
@@ -188,6 +233,13 @@ fn Crowd.turnout(self, card: Card) -> Int {
 fn Crowd.watch_bout(edit self, bout: Bout, stage: Stage) -> Reaction {
   claim result.is_earned()
   claim result.bonus == result.due_bonus(stage.week, stage.attendance, stage.has_top_billing)
+  claim result.bout == bout
+  claim every wrong in result.settled { (old @memory.open).has(wrong) }
+  claim every wrong in old @memory.open {
+    if avenges(bout, wrong) { result.settled.has(wrong) } else { @memory.open.has(wrong) }
+  }
+
+  claim every wrong in @memory.open { (old @memory.open).has(wrong) or wrong.week == stage.week }
 
   week = stage.week
   pair = Pair.of(bout.winner, bout.loser)

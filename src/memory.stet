@@ -105,6 +105,10 @@ pub fn Memory.dismiss(edit self, pair: Pair) {
 
 // Forgets the wrongs that nobody will care about by this week, and returns them.
 pub fn Memory.forget_stale(edit self, week: Int) -> List<Wrong> {
+  claim every wrong: Wrong {
+    @open.has(wrong) == ((old @open).has(wrong) and (week < wrong.week or wrong.due_heat(week) > 0))
+  }
+
   stale = @open.filter(wrong => wrong.stale_week() <= week)
   @open.retain(wrong => wrong.stale_week() > week)
   stale

@@ -39,6 +39,8 @@ pub type Season {
   claim every bout in @card.bouts {
     @backstage.sting(bout, @crowd) <= @backstage.condition(bout.loser).goodwill
   }
+  // A stale wrong is off the crowd's list.
+  claim every wrong in @crowd.memory.open { wrong.due_heat(@week) > 0 }
   // Only a tape that's still on the shelf can be played.
   claim if @card.tape is some(tape) { @backstage.tapes.has(tape) }
 
@@ -121,6 +123,11 @@ pub fn Season.ring_bell(edit self) -> Report {
   claim @crowd.memory.seen.size == old @crowd.memory.seen.size + (old @card).wrong_count()
   claim @crowd.memory.avenged
     == old @crowd.memory.avenged + result.night.reactions.flat_map(reaction => reaction.settled)
+
+  // A stale wrong is never settled, and so pays nothing.
+  claim every reaction in result.night.reactions {
+    every wrong in reaction.settled { wrong.due_heat(old @week) > 0 }
+  }
 
   // The tape that the crowd sees is the card's, and it's never been played before.
   claim result.night.screening?.tape == old @card.tape
