@@ -70,6 +70,12 @@ pub fn Backstage.is_between_friends(self, bout: Bout) -> Bool {
 // What a loss costs in goodwill. Being cheated is a good excuse, losing to a smaller name is worse,
 // and anyone will lose to a real friend for nothing.
 pub fn Backstage.sting(self, bout: Bout, crowd: Crowd) -> Int {
+  claim (result == 0) == @friends.has(Pair.of(bout.winner, bout.loser))
+  claim if result != 0 {
+    is_upset = crowd.fame_of(bout.winner) < crowd.fame_of(bout.loser)
+    (bout.finish, result - Int(is_upset)) is (:dirty, 1) | (:clean, 2) | (:squash, 4)
+  }
+
   if @is_between_friends(bout) { return 0 }
   upset = if crowd.fame_of(bout.winner) < crowd.fame_of(bout.loser) { 1 } else { 0 }
   upset + match bout.finish {
@@ -102,9 +108,41 @@ pub fn Backstage.work(edit self, card: Card, crowd: Crowd) -> Aftermath {
   claim @played == old @played + listed(card.tape)
   claim @tapes == (old @tapes).filter(tape => card.tape != tape) + listed(result.new_tape)
 
-  for bout in card.bouts { @settle_pride(bout, crowd) }
+  // An injury starts as the doctor says, and each night off takes just one Sunday from it.
+  claim every injury in result.injuries {
+    1 <= injury.sundays_out <= 3 and @condition(injury.who).sundays_out == injury.sundays_out
+  }
+
+  claim every who: Performer {
+    if not card.bouts.any(bout => bout.involves(who)) {
+      @condition(who).sundays_out == max((old self).condition(who).sundays_out - 1, 0)
+    }
+  }
+
+  for bout in card.bouts {
+    invariant every who: Performer {
+      @condition(who).sundays_out == (old self).condition(who).sundays_out
+    }
+
+    @settle_pride(bout, crowd)
+  }
+
   var aftermath = Aftermath {}
-  for who in Performer.all {
+  for at, who in Performer.all {
+    invariant every injury in aftermath.injuries {
+      Int(injury.who) < at
+        and 1 <= injury.sundays_out <= 3
+        and @condition(injury.who).sundays_out == injury.sundays_out
+    }
+
+    invariant every other: Performer {
+      before = (old self).condition(other).sundays_out
+      if not card.bouts.any(bout => bout.involves(other)) {
+        @condition(other).sundays_out == if Int(other) < at { max(before - 1, 0) } else { before }
+      }
+    }
+
+    prove Int(who) == at
     if card.bouts.first_where(bout => bout.has_wrestler(who)) is some(bout) {
       if @wrestle(who, bout) is some(injury) { aftermath.injuries.push(injury) }
     } else if not card.bouts.any(bout => bout.involves(who)) {

@@ -107,6 +107,11 @@ pub fn Card.is_main_event(self, index: Int) -> Bool { index == @bouts.size - 1 }
 pub fn Card.run_in_count(self) -> Int { @bouts.count(bout => bout.run_in is not none) }
 
 pub fn Card.add(edit self, bout: Bout) {
+  claim succeeds
+    == (old @bouts.size < max_bouts
+      and bout.winner != bout.loser
+      and not (old self).has_wrestler(bout.winner)
+      and not (old self).has_wrestler(bout.loser))
   claim @bouts == if fails { old @bouts } else { old @bouts + [bout] }
 
   if bout.winner == bout.loser { fail Mistake.own_opponent }

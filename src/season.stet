@@ -2,7 +2,7 @@
 import ./backstage { Aftermath, Backstage, listed }
 import ./calendar { Week, last_week }
 import ./card { Bout, Card, Mistake, RunIn }
-import ./cast { Pair }
+import ./cast { Pair, Performer }
 import ./crowd { Crowd, Night }
 import ./memory { Wrong }
 
@@ -60,12 +60,29 @@ pub fn Season.new(seed: Int) -> Season {
 
 pub fn Season.is_over(self) -> Bool { @week > last_week }
 
+spec fn Season.can_book(self, bout: Bout) -> Bool {
+  @card.bouts.size < 3
+    and bout.winner != bout.loser
+    and not @card.has_wrestler(bout.winner)
+    and not @card.has_wrestler(bout.loser)
+    and @backstage.sting(bout, @crowd) <= @backstage.condition(bout.loser).goodwill
+    and every who: Performer {
+      if bout.involves(who) { @backstage.condition(who).sundays_out == 0 }
+    }
+}
+
 pub fn Season.book(edit self, booking: Booking) {
   // A booking that's turned down changes nothing.
   claim if fails { identical(self, old self) }
 
   // The crowd knows nothing of a plan until the show.
   claim identical(self, Season { ..old self, card: @card })
+
+  // A match is accepted just when there's room for it, and all who are in it are fit and willing.
+  claim if booking is :bout(bout) {
+    succeeds == (old self).can_book(bout)
+      and if succeeds { @card.bouts == old @card.bouts + [bout] }
+  }
 
   var draft = copy @card
   match booking {
@@ -133,6 +150,16 @@ pub fn Season.ring_bell(edit self) -> Report {
   claim result.night.screening?.tape == old @card.tape
   claim if result.night.screening is some(shown) { not (old @backstage.played).has(shown.tape) }
   claim @backstage.played == old @backstage.played + listed(old @card.tape)
+
+  // Nobody is back from an injury any sooner, or later, than the promoter was told.
+  claim every injury in result.aftermath.injuries {
+    @backstage.condition(injury.who).sundays_out == injury.sundays_out
+  }
+
+  claim every who: Performer {
+    before = (old @backstage).condition(who).sundays_out
+    if before > 0 { @backstage.condition(who).sundays_out == before - 1 }
+  }
 
   card = replace(edit @card, Card.new())
   aftermath = @backstage.work(card, @crowd)
