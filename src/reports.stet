@@ -92,3 +92,6 @@ fn verdict(fund: Int) -> Str {
 }
 
 expect verdict(roof_price).contains("new roof") and verdict(roof_price - 1).contains("tarp")
+expect verdict(9000).contains("neon") and verdict(8999).contains("another season")
+expect verdict(3000).contains("tarp") and verdict(2999).contains("buckets")
+expect verdict(0).contains("buckets") and verdict(-1).contains("sell the ring")

@@ -98,6 +98,10 @@ test "an injury is announced, listed for the week and kept off the card" {
   expect night.ends_with("Out injured: Otis.")
   booking = each("otis beats pip", "sal cheats otis", "sal cheats dot; otis saves dot")
   expect game.play(booking) == "Otis is injured, and out for 2 Sundays."
+  _ = game.play("cut 1")
+  expect not game.play("skip").contains("Otis is cleared")
+  expect game.play("skip").contains("Otis is cleared to wrestle.")
+  expect game.play("otis beats pip").starts_with("Sunday's card")
 }
 
 expect last_answer("skip;".repeat(10) + "skip").ends_with("every match pays like a main event.")
@@ -108,3 +112,72 @@ test "any line gets an answer" (lines: List<Text>) {
     if not game.is_over { expect not game.answer(line).is_empty() }
   }
 }
+
+test "the revenge in README.md is marked, announced and paid for as it says" {
+  var game = Session.new(1)
+  _ = game.play("rex beats dot; sal saves dot; bell; dot beats pip; sal attacks dot; bell")
+  _ = game.play("sal beats vic; bell; sal beats otis; bell; mona beats june; bell")
+  expect game.play("dot squashes sal").contains("Revenge, at heat 60")
+  expect game.play("bell").lines()[..12] == [
+    "===== SUNDAY NIGHT 6 =====",
+    "75 people find a folding chair.",
+    "",
+    "MAIN EVENT: Dot Postal vs. Sal Salami",
+    "  Sal lands one punch. Dot looks at the spot, sighs, and delivers the Return to Sender three times.",
+    "  REVENGE! Sal betrayed Dot in week 2. That score is settled. The whole hall is standing on its chairs. The hat comes back with $337.",
+    "",
+    "The gate",
+    "  Tickets         $375",
+    "  Revenge bonus   $337",
+    "  Rent and pay   -$260",
+    "  For the roof    $452",
+  ]
+}
+
+test "the commentary tells of broken alliances, a spurned save and an overbooked night" {
+  var game = Session.new(1)
+  _ = game.play("otis beats pip; june saves otis; bell; dot beats pip; sal saves dot; bell")
+  night = game.play("sal cheats dot; reveal 1; rex beats otis; june saves otis; bell")
+  expect night.contains("boots with oatmeal! BETRAYAL! And they were supposed to be allies!")
+  expect night.contains("BETRAYAL! Those two were allies!")
+  expect night.contains("June runs in to help Otis, who won't shake hands.")
+  expect not night.contains("So many surprises")
+  expect last_answer("rex beats dot; sal saves dot; reveal 1; vic beats pip; sal saves pip; bell")
+    .contains("So many surprises")
+}
+
+test "an exposure is announced just when it ends a feud" {
+  var exposures = 0
+  for seed in 0..40 {
+    var game = Session.new(seed)
+    pair = game.season.backstage.friends[0]
+    night = game.play("{pair.first.name} cheats {pair.second.name}; bell")
+    is_exposed =
+      night.contains("EXPOSED: {pair.first.first_name()} and {pair.second.first_name()} ")
+    expect is_exposed == night.contains("Nobody has a score to settle.")
+    exposures += Int(is_exposed)
+  }
+
+  expect 0 < exposures < 40
+}
+
+test "a line that's turned down says why, and the season goes on as if it was never typed" {
+  (line, answer) = each(
+    ("mona beats mona", "It takes two to wrestle."),
+    ("mona beats sal", "There's only time for 3 matches. Cut one first."),
+    ("cut 4", "No match on the card has that number."),
+    ("sal attacks mona", "Mona has no match to interrupt. Book one first."),
+    ("rex attacks dot", "Rex is in that match, so it would surprise nobody."),
+    ("cut run-in 1", "That match has no run-in."),
+    ("reveal 2", "No tape has that number. Type secrets for the list."),
+    ("cut reveal", "There's no tape on the card."),
+    ("skip", "You have matches booked. Cut them first."),
+  )
+
+  card = "rex cheats dot; vic beats pip; june beats otis"
+  rest = "bell; skip; dot beats rex; reveal 1; bell"
+  expect last_answer("{card}; {line}") == answer
+  expect last_answer("{card}; {line}; {rest}") == last_answer("{card}; {rest}")
+}
+
+expect last_answer("reveal 1") == "Nobody comes just for a tape. Book a match first."
