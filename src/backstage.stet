@@ -47,6 +47,8 @@ pub fn Backstage.new(seed: Int) -> Backstage {
   for who in Performer.all { conditions[Int(who)].goodwill = who.humility }
   chosen = rng.sample(Performer.all, 2 * friendship_count)
   friends = chosen.chunks(2).map(two => Pair.of(two[0], two[1]))
+
+  // Six different people make three different pairs.
   prove chosen.size == 6
   prove every j in 0..6 {
     every i in 0..j { chosen[i] != chosen[j] }
@@ -175,8 +177,6 @@ fn Backstage.catch_prank(edit self) -> Tape? {
     invariant every candidate in candidates { not @tapes.has(candidate) }
 
     for victim in Performer.all {
-      invariant every candidate in candidates { not @tapes.has(candidate) }
-
       pair = Pair.of(offender, victim)
       is_on_tape = @tapes.any(tape => Pair.of(tape.offender, tape.victim) == pair)
       if offender != victim and not @friends.has(pair) and not is_on_tape {

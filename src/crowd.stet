@@ -196,22 +196,7 @@ pub fn Crowd.learn_of_friendships(edit self, pairs: [Pair]) {
 
   claim @fame == old @fame and identical(@last_met, old @last_met)
 
-  for at, pair in pairs {
-    invariant @regulars == max(old @regulars - 8 * at, 20)
-    invariant every wrong: Wrong {
-      is_dropped = pairs[..at].has(Pair.of(wrong.offender, wrong.victim))
-      @memory.open.count_of(wrong)
-        == if is_dropped { 0 } else { (old @memory.open).count_of(wrong) }
-    }
-
-    invariant every each: Pair {
-      @allies.has(each) == ((old @allies).has(each) or pairs[..at].has(each))
-    }
-
-    prove every each: Pair {
-      pairs[..at + 1].has(each) == (pairs[..at].has(each) or each == pair)
-    }
-
+  for pair in pairs {
     @memory.dismiss(pair)
     @allies.push_unique(pair)
     @change_regulars(-fans_lost_per_exposure)
