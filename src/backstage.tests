@@ -118,3 +118,26 @@ test "the tapes on the shelf have no part in who's hurt or spotted" (seed: Int) 
     expect bare.spot_friends(audience) == stocked.spot_friends(audience)
   }
 }
+
+test "an injury's chance is 3% for each point of wear, and half that between friends" {
+  are_friends = each(false, true)
+  var locker_room = among_strangers(), injuries = 0
+  if are_friends { locker_room.friends.push(Pair.of(:dot, :rex)) }
+  for _ in 0..2000 {
+    locker_room.conditions[Int(Performer.dot)].wear = 9  // The match makes it 10.
+    injuries += Int(locker_room.wrestle(:dot, dot_beats_rex) is not none)
+  }
+
+  expect if are_friends { 250 <= injuries <= 350 } else { 530 <= injuries <= 670 }
+}
+
+test "the promoter starts with one tape, and gets another about three weeks in five" {
+  var new_tapes = 0
+  for seed in 0..1000 {
+    var locker_room = Backstage.new(seed)
+    expect locker_room.tapes.size == 1
+    new_tapes += Int(locker_room.run([]).new_tape is not none)
+  }
+
+  expect 550 <= new_tapes <= 650
+}
