@@ -105,6 +105,7 @@ pub fn Season.book(edit self, booking: Booking) {
 // Puts on the show, and moves to the next week. With an empty card, the hall stays dark.
 pub fn Season.ring_bell(edit self) -> Report {
   require not @is_over()
+  claim @week == old @week + 1
 
   // Nothing backstage has a part in the show, the gate or the crowd, but the friendships that get
   // out.
