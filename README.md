@@ -30,15 +30,33 @@ The last show includes:
       standing on its chairs. The hat comes back with $337.
 
 ## What's proved
-- A match earns a revenge bonus only when a victim beats the offender without cheating, for a wrong that was acted out or played on tape at a show.
-- No wrong is paid for twice.
-- The night's matches, the crowd's reactions and the gate depend only on the card, the week and what the crowd already knew. Tapes that weren't played have no effect on the crowd, and nor do friendships until one is exposed.
-- Nobody on the card is injured, wrestles twice, or takes a loss that costs more goodwill than they have.
-- A wrong's heat rises every week until it's ripe, and then falls every week until it's gone.
+These hold for every season and every booking. They're about the game's state and the figures in its reports, and stop short of reading commands and printing text.
+
+**Revenge**
+- A match earns a bonus only when a victim beats the offender without cheating, for a wrong that was acted out or played on tape at a show.
+- No wrong is paid for twice, and no tape is played twice.
+- The bonus is a nickel from each person in the hall for each point of heat in the wrongs that the match settled, rounded down to a dollar, and nothing else adds to it. A squash pays half as much again, and the undercard half, except in the finale.
+- A wrong's heat rises every week until it's ripe, and then falls every week until it's gone. Then it's off the crowd's list, and can't be settled.
+- A wrong that's on the list stays there until it goes stale, its feud is exposed, or the victim's honest win settles it. That each new wrong goes on the list, and as which kind, is only tested.
+- The fund changes by $5 a head and the bonuses, less the costs. The head count and the costs are only tested.
+
+**Secrets**
+- The night's matches, the crowd's reactions and the gate depend only on the card, the week and what the crowd already knew. The crowd that goes home depends only on those, and on which pairs were exposed.
+- Only real friends whose feud is open after the show are exposed. Each pair costs eight regulars, down to the last 20, loses its feud unpaid and counts as allies. Nothing else about the crowd changes.
+- Which of those pairs are spotted is luck. That the tapes on the shelf don't tilt it is only tested.
+
+**The card**
+- Nobody who's injured wrestles or runs in. An injury lasts just as long as the report says, which is one to three Sundays.
+- Nobody wrestles twice in a night, or takes a loss that costs more goodwill than they have. That cost is the one on the `rules` page. Spending and earning goodwill are only tested.
+- A match is accepted whenever there's room for it, and it's between two people who are free, fit and willing.
 - A booking that's turned down changes nothing.
 
 ## What's only tested
-The size of each bonus, what a loss costs in goodwill, how long an injury lasts, and that a fair booking is accepted are compared with a plain model over random seasons. Ticket sales, who gets hurt or exposed, reading commands and all the printed text are tested by examples. Three scripted promoters check that patience wins the game, and haste doesn't.
+Random seasons are compared with a plain model, week by week. It keeps its own card and shelf, so it checks run-ins, cuts, moves and reveals. It also works out attendance, costs, regulars, fame, alliances, goodwill and the list of wrongs. It's told only the luck: who's friends, who's hurt, who's spotted and what's caught on tape.
+
+The chances of an injury, an exposure and a new tape are tested by counting many draws. Reading commands and the printed text are tested by examples. Three scripted promoters check that patience wins the game, and haste doesn't.
+
+The proofs are about calls that return, so that the game never crashes is only tested. Overflow, and the ranges of goodwill, fame and regulars, are checked at run time wherever the compiler couldn't rule a fault out.
 
 ## The code
 | In src/ | What it has |
