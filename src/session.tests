@@ -79,6 +79,13 @@ test "the card marks a revenge match, but not one that's won by cheating" {
   expect not last_answer("rex cheats dot; bell; skip; dot cheats rex").contains("Revenge")
 }
 
+test "the card counts the wrong on tonight's tape" {
+  expect last_answer("june beats otis; reveal 1").contains("Revenge, at heat 7\n")
+  expect last_answer("otis cheats june; bell; skip; skip; june beats otis; reveal 1")
+    .contains("Revenge, at heat 20\n")
+  expect not last_answer("june beats otis; reveal 1; cut reveal").contains("Revenge")
+}
+
 fn try_first_steps(seed: Int) {
   var game = Session.new(seed)
   night = game.play(help.first_steps(game.season.backstage.friends).lines()[1..].join(";"))
