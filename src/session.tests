@@ -1,3 +1,7 @@
+import random
+import ./cast { Performer }
+import ./memory { total_heat }
+
 // Types each line, and returns the answer to the last.
 fn Session.play(edit self, lines: Str) -> Text {
   var last = ""
@@ -188,3 +192,48 @@ test "a line that's turned down says why, and the season goes on as if it was ne
 }
 
 expect last_answer("reveal 1") == "Nobody comes just for a tape. Book a match first."
+
+// Types a match and one more change to the card. The match is often between two with a history.
+fn Session.book_at_random(edit self, edit rng: random.Rng) {
+  names = rng.sample(Performer.all, 3)
+  var rivals: List<(Performer, Performer)> = [(names[0], names[1])]
+  rivals += @season.backstage.tapes.map(tape => (tape.victim, tape.offender))
+  rivals += @season.crowd.memory.open.map(wrong => (wrong.victim, wrong.offender))
+  (winner, loser) = rivals[rng.below(rivals.size)]
+  finish = ["beats", "cheats", "squashes"][rng.below(3)]
+  number = rng.between(1, 3)
+  changes: List<Text> = [
+    "{names[2].name} attacks {winner.name}",
+    "{names[2].name} saves {loser.name}",
+    "reveal {number}",
+    "main {number}",
+    "cut {number}",
+  ]
+
+  _ = @play("{winner.name} {finish} {loser.name}; {changes[rng.below(changes.size)]}")
+}
+
+// Reads each match's heat from a printed card. It's 0 for one that isn't marked as revenge.
+fn promised_heats(board: Str) -> List<Int> {
+  var heats = List<Int>()
+  for line in board.lines() {
+    match line.words().list() {
+      ["1." | "2." | "3.", ..] => heats.push(0)
+      ["Revenge,", "at", "heat", heat] =>
+        heats[heats.size - 1] = heat.to_int() else panic("a heat is a number")
+      else => {}
+    }
+  }
+
+  heats
+}
+
+test "each match settles just the heat that the card promised" (seed: Int) {
+  var game = Session.new(seed), rng = random.stream(seed, 1)
+  while not game.season.is_over() {
+    for _ in 0..rng.below(8) { game.book_at_random(edit rng) }
+    promised = promised_heats(game.play("card"))
+    night = game.season.ring_bell().night
+    expect promised == night.reactions.map(reaction => total_heat(reaction.settled, night.week))
+  }
+}
