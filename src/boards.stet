@@ -58,14 +58,15 @@ pub fn card(season: Season) -> Text {
 
   var text = "Sunday's card\n"
   if season.card.tape is some(tape) { text.add("  Reveal: {footage(tape)}\n") }
-  for index, bout in season.card.bouts {
+  for index, reaction in season.forecast().reactions {
+    bout = reaction.bout
     billing = if season.card.is_main_event(index) { " (main event)" } else { "" }
     text.add(
       "  {index + 1}. {bout.winner.ring_name} {bout.finish.verb} {bout.loser.ring_name}{billing}\n"
     )
 
-    heat = total_heat(season.crowd.memory.owed(bout.winner, bout.loser), season.week)
-    if heat > 0 and bout.finish is not :dirty { text.add("     Revenge, at heat {heat}\n") }
+    heat = total_heat(reaction.settled, season.week)
+    if heat > 0 { text.add("     Revenge, at heat {heat}\n") }
     if bout.run_in is some(run_in) {
       text.add(
         "     Run-in: {run_in.intruder.first_name()} {run_in.deed.verb} {run_in.target.first_name()}\n"

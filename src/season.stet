@@ -102,6 +102,13 @@ pub fn Season.book(edit self, booking: Booking) {
   @card = draft
 }
 
+// How the crowd would take the card as it stands.
+pub fn Season.forecast(self) -> Night {
+  require not @is_over()
+
+  seen_from_the_seats(@crowd, @card, @week).0
+}
+
 // Puts on the show, and moves to the next week. With an empty card, the hall stays dark.
 pub fn Season.ring_bell(edit self) -> Report {
   require not @is_over()
