@@ -14,6 +14,13 @@ test "a feud builds, ripens and fades" {
   expect feud.outlook(5) == "heat 6 this Sunday, and it's the last chance."
 }
 
+test "a feud that's past its peak isn't ripe, even with a young wrong in it" {
+  betrayed = Wrong { ..cheated, offense: :betrayal, week: 2 }
+  feud = Feud { wrongs: [betrayed, Wrong { ..cheated, week: 6 }] }
+  expect feud.outlook(7) == "heat 48 this Sunday, and going stale."
+  expect feud.outlook(8) == "heat 40 this Sunday, and going stale."
+}
+
 test "the outlook ends with the season" {
   feud = Feud { wrongs: [Wrong { ..cheated, week: 11 }] }
   expect feud.outlook(12) == "heat 8 this Sunday, and it's the last chance."
