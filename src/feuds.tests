@@ -1,3 +1,5 @@
+import ./memory { Offense }
+
 const cheated = Wrong { offender: :rex, victim: :dot, offense: :cheating, week: 1 }
 
 fn memory_of(wrongs: [Wrong]) -> Memory {
@@ -19,6 +21,21 @@ test "a feud that's past its peak isn't ripe, even with a young wrong in it" {
   feud = Feud { wrongs: [betrayed, Wrong { ..cheated, week: 6 }] }
   expect feud.outlook(7) == "heat 48 this Sunday, and going stale."
   expect feud.outlook(8) == "heat 40 this Sunday, and going stale."
+}
+
+test "a feud is ripe in just the week that it was building to" (deeds: [Offense?; 6]) {
+  var wrongs = List<Wrong>()
+  for week in 1..last_week - 1 {
+    if week <= deeds.size and deeds[week - 1] is some(offense) {
+      wrongs.push(Wrong { ..cheated, offense, week })
+    }
+
+    wrongs.retain(wrong => wrong.heat(week + 1) > 0)
+    if wrongs.is_empty() { continue }
+    feud = Feud { wrongs }
+    is_due = feud.outlook(week).ends_with("in week {week + 1}.")
+    expect feud.outlook(week + 1).ends_with("RIPE NOW.") == is_due
+  }
 }
 
 test "the outlook ends with the season" {
