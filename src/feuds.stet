@@ -47,7 +47,7 @@ fn Feud.outlook(self, week: Int) -> Text {
     "building to {@heat(best)} in week {best}."
   } else if week == last_week or @heat(week + 1) == 0 {
     "and it's the last chance."
-  } else if @wrongs.all(wrong => wrong.best_week() < week) {
+  } else if @heat(week) <= @heat(week - 1) {
     "and going stale."
   } else {
     "RIPE NOW."

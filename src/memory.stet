@@ -34,12 +34,11 @@ pub spec fn Wrong.due_heat(self, week: Int) -> Int {
 // How badly the crowd wants to see this wrong avenged. It climbs slowly at first, so that waiting
 // for the best week is worth the risk.
 pub fn Wrong.heat(self, week: Int) -> Int {
-  require week >= @week
   claim result == @due_heat(week)
   claim 0 <= result <= @offense.peak_heat
-  claim (result == 0) == (week >= @stale_week())
+  claim (result > 0) == (@week <= week < @stale_week())
 
-  if week >= @stale_week() { return 0 }
+  if not @week <= week < @stale_week() { return 0 }
   if week > @best_week() {
     return @offense.peak_heat * (@stale_week() - week) / weeks_to_fade
   }

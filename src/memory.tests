@@ -8,6 +8,7 @@ expect heat_by_week(:sabotage) == [7, 30, 20, 10, 0, 0, 0, 0]
 expect heat_by_week(:cheating) == [2, 8, 20, 13, 6, 0, 0, 0]
 expect heat_by_week(:ambush) == [1, 7, 16, 30, 20, 10, 0, 0]
 expect heat_by_week(:betrayal) == [2, 9, 21, 38, 60, 40, 20, 0]
+expect Wrong { ..cheated, week: 5 }.heat(each(1..5)) == 0
 
 test "revenge settles one victim's score with one offender, once" {
   var memory = Memory.new()
