@@ -68,6 +68,11 @@ test "a refusal says what the loss would cost" {
   ]
 }
 
+test "a refusal to be cheated suggests no gentler finish" {
+  expect last_answer("dot cheats rex; bell; dot cheats rex").lines()[1]
+    == "That loss costs 2 goodwill, and Rex has 0. Wins earn it back."
+}
+
 test "a tape starts a feud only once it's played, and can't be played again" {
   var game = Session.new(1)
   expect game.play("secrets").contains("1. Otis filling June's boots with oatmeal")
