@@ -1,4 +1,5 @@
 import random
+import ./card { Bout, Finish }
 import ./cast { Performer }
 import ./memory { total_heat }
 
@@ -71,6 +72,17 @@ test "a refusal says what the loss would cost" {
 test "a refusal to be cheated suggests no gentler finish" {
   expect last_answer("dot cheats rex; bell; dot cheats rex").lines()[1]
     == "That loss costs 2 goodwill, and Rex has 0. Wins earn it back."
+}
+
+test "a refusal suggests a gentler finish just when one costs less" {
+  var game = Session.new(1)
+  bout = Bout { winner: :dot, loser: :rex, finish: each(Finish.all) }
+  answer = game.play("dot cheats rex; bell; dot {bout.finish.verb} rex")
+  costs = Finish.all.map(
+    finish => game.season.backstage.sting(Bout { ..bout, finish }, game.season.crowd)
+  )
+  expect answer.starts_with("Rex refuses.")
+  expect answer.contains("gentler finish") == costs.any(cost => cost < costs[Int(bout.finish)])
 }
 
 test "a tape starts a feud only once it's played, and can't be played again" {
