@@ -24,7 +24,14 @@ pub fn refusal(reason: Refusal) -> Text {
   match reason {
     :injured(who, sundays_out) =>
       "{who.first_name()} is injured, and out for {sundays_out.with_noun("Sunday", "Sundays")}."
-    :too_proud(bout, sting, goodwill) => "{bout.loser.first_name()} refuses. \"{excuse(bout.loser)}\"\nThat loss costs {sting} goodwill, and {bout.loser.first_name()} has {goodwill}. Wins earn it back, and a gentler finish costs less."
+    :too_proud(bout, sting, goodwill) => {
+      name = bout.loser.first_name()
+      advice = if bout.finish is :dirty { "" } else { ", and a gentler finish costs less" }
+      """
+        {name} refuses. "{excuse(bout.loser)}"
+        That loss costs {sting} goodwill, and {name} has {goodwill}. Wins earn it back{advice}.
+        """
+    }
   }
 }
 
