@@ -55,6 +55,13 @@ test "a run-in needs someone else's match" {
   }) fails :own_match(:dot)
 }
 
+test "a run-in that comes with its match needs someone else's match too" {
+  on_self = RunIn { intruder: :dot, deed: :attack, target: :dot }
+  on_absentee = RunIn { intruder: :vic, deed: :attack, target: :sal }
+  expect card_of([Bout { ..opener, run_in: on_self }]) fails :own_match(:dot)
+  expect card_of([Bout { ..opener, run_in: on_absentee }]) fails :not_wrestling(:sal)
+}
+
 test "a tape is never played to an empty hall" {
   tape = Tape { offender: :rex, victim: :dot, prank: :cake }
   var card = card_of([opener])
