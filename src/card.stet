@@ -28,6 +28,13 @@ pub fn Bout.involves(self, performer: Performer) -> Bool {
   @has_wrestler(performer) or @run_in?.intruder == performer
 }
 
+// A run-in is by someone outside the match, and is aimed at someone in it.
+pub spec fn Bout.run_in_fits(self) -> Bool {
+  if @run_in is some(run_in) {
+    @has_wrestler(run_in.target) and not @has_wrestler(run_in.intruder)
+  }
+}
+
 // In a story, $B is the victim.
 pub table Prank | story: Str {
   boots         | "filling $B's boots with oatmeal"
@@ -59,6 +66,7 @@ pub type Card { pub readonly bouts: List<Bout> = [], pub readonly tape: Tape? = 
   claim if @bouts.is_empty() { @tape is none }
   claim @bouts.size <= max_bouts
   claim every bout in @bouts { bout.winner != bout.loser }
+  claim every bout in @bouts { bout.run_in_fits() }
   // Nobody wrestles twice in a night.
   claim every performer: Performer {
     @bouts.count(bout => bout.winner == performer or bout.loser == performer) <= 1
