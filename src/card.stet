@@ -119,13 +119,15 @@ pub fn Card.add(edit self, bout: Bout) {
     == (old @bouts.size < max_bouts
       and bout.winner != bout.loser
       and not (old self).has_wrestler(bout.winner)
-      and not (old self).has_wrestler(bout.loser))
+      and not (old self).has_wrestler(bout.loser)
+      and bout.run_in_fits())
   claim @bouts == if fails { old @bouts } else { old @bouts + [bout] }
 
   if bout.winner == bout.loser { fail Mistake.own_opponent }
   if @has_wrestler(bout.winner) { fail Mistake.already_wrestling(bout.winner) }
   if @has_wrestler(bout.loser) { fail Mistake.already_wrestling(bout.loser) }
   if @bouts.size == max_bouts { fail Mistake.card_full }
+  if bout.run_in is some(run_in) { bout.check_run_in(run_in) }
   @bouts.push(bout)
 }
 
@@ -133,8 +135,13 @@ pub fn Card.add(edit self, bout: Bout) {
 pub fn Card.interrupt(edit self, run_in: RunIn) {
   index = @bouts.find_where(bout => bout.has_wrestler(run_in.target))
     else fail Mistake.not_wrestling(run_in.target)
-  if @bouts[index].has_wrestler(run_in.intruder) { fail Mistake.own_match(run_in.intruder) }
+  @bouts[index].check_run_in(run_in)
   @bouts[index].run_in = run_in
+}
+
+fn Bout.check_run_in(self, run_in: RunIn) {
+  if not @has_wrestler(run_in.target) { fail Mistake.not_wrestling(run_in.target) }
+  if @has_wrestler(run_in.intruder) { fail Mistake.own_match(run_in.intruder) }
 }
 
 // Matches are numbered from 1, as the promoter sees them.

@@ -65,6 +65,7 @@ spec fn Season.can_book(self, bout: Bout) -> Bool {
     and bout.winner != bout.loser
     and not @card.has_wrestler(bout.winner)
     and not @card.has_wrestler(bout.loser)
+    and bout.run_in_fits()
     and @backstage.sting(bout, @crowd) <= @backstage.condition(bout.loser).goodwill
     and every who: Performer {
       if bout.involves(who) { @backstage.condition(who).sundays_out == 0 }
