@@ -110,6 +110,13 @@ pub fn Crowd.watch(edit self, card: Card, week: Week) -> Night {
   claim result.reactions.map(reaction => reaction.bout) == card.bouts
   claim every reaction in result.reactions { reaction.is_earned() }
 
+  // A dark hall sells no tickets, and any show draws more than the regulars.
+  claim if card.bouts.is_empty() {
+    result.attendance == 0
+  } else {
+    result.attendance > old @regulars
+  }
+
   // The main event has top billing, and so has every match of the finale.
   claim every index, reaction in result.reactions {
     has_top_billing = index == card.bouts.size - 1 or week == 12

@@ -53,6 +53,8 @@ pub data Report {
 }
 
 pub fn Season.new(seed: Int) -> Season {
+  // Every season starts with the same crowd, whatever its secrets are.
+  claim identical(result.crowd, Crowd.new())
   claim result.crowd.memory.seen.is_empty()
 
   Season { backstage: Backstage.new(seed) }
@@ -137,6 +139,8 @@ pub fn Season.ring_bell(edit self) -> Report {
 
   // The fund gets the tickets and the bonuses, less the costs, and nothing else.
   claim @fund == old @fund + result.night.gate() - result.costs
+  claim result.costs
+    == 200 + (old @card.bouts).sum(bout => if bout.run_in is none { 60 } else { 80 })
 
   // Nothing but the show adds to the wrongs that were seen, or to those that were paid for.
   claim every wrong: Wrong {
