@@ -121,6 +121,13 @@ pub fn Backstage.work(edit self, card: Card, crowd: Crowd) -> Aftermath {
     }
   }
 
+  // Only those who wrestled are hurt, and nobody is put out without a word.
+  claim every injury in result.injuries { card.has_wrestler(injury.who) }
+  claim every who: Performer {
+    @condition(who).sundays_out <= (old self).condition(who).sundays_out
+      or any injury in result.injuries { injury.who == who }
+  }
+
   for bout in card.bouts {
     invariant every who: Performer {
       @condition(who).sundays_out == (old self).condition(who).sundays_out
@@ -142,6 +149,12 @@ pub fn Backstage.work(edit self, card: Card, crowd: Crowd) -> Aftermath {
       if not card.bouts.any(bout => bout.involves(other)) {
         @condition(other).sundays_out == if Int(other) < at { max(before - 1, 0) } else { before }
       }
+    }
+
+    invariant every injury in aftermath.injuries { card.has_wrestler(injury.who) }
+    invariant every other: Performer {
+      @condition(other).sundays_out <= (old self).condition(other).sundays_out
+        or any injury in aftermath.injuries { injury.who == other }
     }
 
     prove Int(who) == at

@@ -174,6 +174,13 @@ pub fn Season.ring_bell(edit self) -> Report {
     if before > 0 { @backstage.condition(who).sundays_out == before - 1 }
   }
 
+  // Only those who wrestled are hurt, and the promoter is told of each one.
+  claim every injury in result.aftermath.injuries { (old @card).has_wrestler(injury.who) }
+  claim every who: Performer {
+    @backstage.condition(who).sundays_out <= (old @backstage).condition(who).sundays_out
+      or any injury in result.aftermath.injuries { injury.who == who }
+  }
+
   card = replace(edit @card, Card.new())
   aftermath = @backstage.work(card, @crowd)
   night = @crowd.watch(card, @week)
