@@ -104,6 +104,11 @@ pub spec fn Card.shows_wrong(self, offender: Performer, victim: Performer) -> Bo
     or any bout in @bouts { bout.shows_wrong(offender, victim) }
 }
 
+pub spec fn Card.times_shown(self, offender: Performer, victim: Performer) -> Int {
+  Int(@tape is some(tape) and tape.offender == offender and tape.victim == victim)
+    + @bouts.count(bout => bout.shows_wrong(offender, victim))
+}
+
 pub spec fn Card.wrong_count(self) -> Int {
   (if @tape is none { 0 } else { 1 })
     + @bouts.count(bout => bout.finish is :dirty)

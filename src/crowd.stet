@@ -103,6 +103,18 @@ pub fn Crowd.watch(edit self, card: Card, week: Week) -> Night {
 
   claim @memory.seen.size == old @memory.seen.size + card.wrong_count()
 
+  // Each of those is remembered just once, and goes on the list unless it's avenged tonight.
+  claim every offender: Performer, victim: Performer {
+    @memory.times_seen(offender, victim)
+      == (old @memory).times_seen(offender, victim) + card.times_shown(offender, victim)
+  }
+
+  claim every wrong: Wrong {
+    if wrong.week == week {
+      @memory.times_dropped(wrong) == (old @memory).times_dropped(wrong)
+    }
+  }
+
   // Every wrong that's paid for goes on the record, where Memory's claim lets it stand only once.
   claim @memory.avenged
     == old @memory.avenged + result.reactions.flat_map(reaction => reaction.settled)
@@ -170,6 +182,16 @@ pub fn Crowd.watch(edit self, card: Card, week: Week) -> Night {
       }
     }
 
+    invariant every wrong: Wrong {
+      @memory.times_dropped(wrong) == (old @memory).times_dropped(wrong)
+    }
+
+    invariant every offender: Performer, victim: Performer {
+      @memory.times_seen(offender, victim)
+          + card.bouts[index..].count(later => later.shows_wrong(offender, victim))
+        == (old @memory).times_seen(offender, victim) + card.times_shown(offender, victim)
+    }
+
     proof nobody_wins_twice(card, index)
     has_top_billing = card.is_main_event(index) or calendar.is_finale(week)
     reactions.push(@watch_bout(bout, Stage { week, attendance, has_top_billing }))
@@ -223,6 +245,7 @@ fn Crowd.turnout(self, card: Card) -> Int {
 }
 
 fn Crowd.watch_bout(edit self, bout: Bout, stage: Stage) -> Reaction {
+  proved require bout.run_in_fits()
   claim result.is_earned()
   claim result.bonus == result.due_bonus(stage.week, stage.attendance, stage.has_top_billing)
   claim result.bout == bout
@@ -232,6 +255,14 @@ fn Crowd.watch_bout(edit self, bout: Bout, stage: Stage) -> Reaction {
   }
 
   claim every wrong in @memory.open { (old @memory.open).has(wrong) or wrong.week == stage.week }
+  claim every wrong: Wrong {
+    @memory.times_dropped(wrong) == (old @memory).times_dropped(wrong)
+  }
+
+  claim every offender: Performer, victim: Performer {
+    @memory.times_seen(offender, victim)
+      == (old @memory).times_seen(offender, victim) + Int(bout.shows_wrong(offender, victim))
+  }
 
   week = stage.week
   pair = Pair.of(bout.winner, bout.loser)

@@ -74,6 +74,15 @@ pub type Memory {
 
 pub fn Memory.new() -> Memory { Memory {} }
 
+pub spec fn Memory.times_seen(self, offender: Performer, victim: Performer) -> Int {
+  @seen.count(wrong => wrong.offender == offender and wrong.victim == victim)
+}
+
+// How often this wrong has been seen, and is neither open nor avenged.
+pub spec fn Memory.times_dropped(self, wrong: Wrong) -> Int {
+  @seen.count_of(wrong) - @open.count_of(wrong) - @avenged.count_of(wrong)
+}
+
 pub fn Memory.witness(edit self, wrong: Wrong) {
   @seen.push(wrong)
   @open.push(wrong)
