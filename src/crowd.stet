@@ -115,6 +115,14 @@ pub fn Crowd.watch(edit self, card: Card, week: Week) -> Night {
     }
   }
 
+  // A wrong between allies goes down as a betrayal.
+  claim every offender: Performer, victim: Performer {
+    pair = Pair.of(offender, victim)
+    if (old @allies).has(pair) and card.shows_wrong(offender, victim) {
+      @memory.saw_betrayal(pair, week)
+    }
+  }
+
   // Every wrong that's paid for goes on the record, where Memory's claim lets it stand only once.
   claim @memory.avenged
     == old @memory.avenged + result.reactions.flat_map(reaction => reaction.settled)
@@ -192,6 +200,14 @@ pub fn Crowd.watch(edit self, card: Card, week: Week) -> Night {
         == (old @memory).times_seen(offender, victim) + card.times_shown(offender, victim)
     }
 
+    invariant every offender: Performer, victim: Performer {
+      pair = Pair.of(offender, victim)
+      if (old @allies).has(pair) and not @memory.saw_betrayal(pair, week) {
+        @allies.has(pair)
+          and @memory.times_seen(offender, victim) == (old @memory).times_seen(offender, victim)
+      }
+    }
+
     proof nobody_wins_twice(card, index)
     has_top_billing = card.is_main_event(index) or calendar.is_finale(week)
     reactions.push(@watch_bout(bout, Stage { week, attendance, has_top_billing }))
@@ -262,6 +278,17 @@ fn Crowd.watch_bout(edit self, bout: Bout, stage: Stage) -> Reaction {
   claim every offender: Performer, victim: Performer {
     @memory.times_seen(offender, victim)
       == (old @memory).times_seen(offender, victim) + Int(bout.shows_wrong(offender, victim))
+  }
+
+  claim every pair: Pair {
+    if (old @memory).saw_betrayal(pair, stage.week) { @memory.saw_betrayal(pair, stage.week) }
+  }
+
+  claim every offender: Performer, victim: Performer {
+    pair = Pair.of(offender, victim)
+    if (old @allies).has(pair) and not @memory.saw_betrayal(pair, stage.week) {
+      @allies.has(pair) and not bout.shows_wrong(offender, victim)
+    }
   }
 
   week = stage.week

@@ -83,6 +83,14 @@ pub spec fn Memory.times_dropped(self, wrong: Wrong) -> Int {
   @seen.count_of(wrong) - @open.count_of(wrong) - @avenged.count_of(wrong)
 }
 
+pub spec fn Memory.saw_betrayal(self, pair: Pair, week: Int) -> Bool {
+  any wrong in @seen {
+    wrong.offense is :betrayal
+      and wrong.week == week
+      and Pair.of(wrong.offender, wrong.victim) == pair
+  }
+}
+
 pub fn Memory.witness(edit self, wrong: Wrong) {
   @seen.push(wrong)
   @open.push(wrong)
