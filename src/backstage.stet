@@ -1,6 +1,6 @@
 // How things really stand behind the curtain. The crowd's module never sees any of this.
 import random
-import ./card { Bout, Card, Prank, Tape }
+import ./card { Bout, Card, Prank, Tape, nobody_wrestles_twice }
 import ./cast { Pair, Performer }
 import ./crowd { Crowd }
 
@@ -110,6 +110,12 @@ pub fn Backstage.work(edit self, card: Card, crowd: Crowd) -> Aftermath {
   claim @played == old @played + listed(card.tape)
   claim @tapes == (old @tapes).filter(tape => card.tape != tape) + listed(result.new_tape)
 
+  // Each loser pays what the loss costs.
+  claim every bout in card.bouts {
+    @condition(bout.loser).goodwill
+      == (old self).condition(bout.loser).goodwill - (old self).sting(bout, crowd)
+  }
+
   // An injury starts as the doctor says, and each night off takes just one Sunday from it.
   claim every injury in result.injuries {
     1 <= injury.sundays_out <= 3 and @condition(injury.who).sundays_out == injury.sundays_out
@@ -128,11 +134,17 @@ pub fn Backstage.work(edit self, card: Card, crowd: Crowd) -> Aftermath {
       or any injury in result.injuries { injury.who == who }
   }
 
-  for bout in card.bouts {
+  for index, bout in card.bouts {
+    invariant every at, other in card.bouts {
+      spent = if at < index { (old self).sting(other, crowd) } else { 0 }
+      @condition(other.loser).goodwill == (old self).condition(other.loser).goodwill - spent
+    }
+
     invariant every who: Performer {
       @condition(who).sundays_out == (old self).condition(who).sundays_out
     }
 
+    proof nobody_wrestles_twice(card, index)
     @settle_pride(bout, crowd)
   }
 
@@ -155,6 +167,11 @@ pub fn Backstage.work(edit self, card: Card, crowd: Crowd) -> Aftermath {
     invariant every other: Performer {
       @condition(other).sundays_out <= (old self).condition(other).sundays_out
         or any injury in aftermath.injuries { injury.who == other }
+    }
+
+    invariant every worked in card.bouts {
+      @condition(worked.loser).goodwill
+        == (old self).condition(worked.loser).goodwill - (old self).sting(worked, crowd)
     }
 
     prove Int(who) == at

@@ -72,14 +72,28 @@ pub type Card { pub readonly bouts: List<Bout> = [], pub readonly tape: Tape? = 
     @bouts.count(bout => bout.winner == performer or bout.loser == performer) <= 1
   }
 
-pub proof fn nobody_wins_twice(card: Card, index: Int) {
+pub proof fn nobody_wrestles_twice(card: Card, index: Int) {
   require 0 <= index < card.bouts.size
-  claim every earlier in 0..index { card.bouts[earlier].winner != card.bouts[index].winner }
+  claim every at, other in card.bouts {
+    if at != index {
+      not other.has_wrestler(card.bouts[index].winner)
+        and not other.has_wrestler(card.bouts[index].loser)
+    }
+  }
 
-  who = card.bouts[index].winner
+  is_only_match(card, index, card.bouts[index].winner)
+  is_only_match(card, index, card.bouts[index].loser)
+}
+
+proof fn is_only_match(card: Card, index: Int, who: Performer) {
+  require 0 <= index < card.bouts.size, card.bouts[index].has_wrestler(who)
+  claim every at, other in card.bouts { at == index or not other.has_wrestler(who) }
+
+  bouts = card.bouts
+  count_join(bouts[..index], bouts[index..], bout => bout.winner == who or bout.loser == who)
   count_join(
-    card.bouts[..index],
-    card.bouts[index..],
+    bouts[..index + 1],
+    bouts[index + 1..],
     bout => bout.winner == who or bout.loser == who,
   )
 }

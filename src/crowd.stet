@@ -1,7 +1,7 @@
 // The audience. All that it knows comes from the cards that it has watched, and from secrets
 // that got out.
 import ./calendar { Week }
-import ./card { Bout, Card, Finish, RunIn, Tape, nobody_wins_twice }
+import ./card { Bout, Card, Finish, RunIn, Tape, nobody_wrestles_twice }
 import ./cast { Pair, Performer }
 import ./memory { Memory, Offense, Wrong, total_heat }
 
@@ -208,7 +208,7 @@ pub fn Crowd.watch(edit self, card: Card, week: Week) -> Night {
       }
     }
 
-    proof nobody_wins_twice(card, index)
+    proof nobody_wrestles_twice(card, index)
     has_top_billing = card.is_main_event(index) or calendar.is_finale(week)
     reactions.push(@watch_bout(bout, Stage { week, attendance, has_top_billing }))
   }

@@ -164,6 +164,12 @@ pub fn Season.ring_bell(edit self) -> Report {
   claim if result.night.screening is some(shown) { not (old @backstage.played).has(shown.tape) }
   claim @backstage.played == old @backstage.played + listed(old @card.tape)
 
+  // A loss costs just the goodwill that it did when it was booked.
+  claim every bout in old @card.bouts {
+    @backstage.condition(bout.loser).goodwill
+      == (old @backstage).condition(bout.loser).goodwill - (old @backstage).sting(bout, old @crowd)
+  }
+
   // Nobody is back from an injury any sooner, or later, than the promoter was told.
   claim every injury in result.aftermath.injuries {
     @backstage.condition(injury.who).sundays_out == injury.sundays_out
