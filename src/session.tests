@@ -1,6 +1,7 @@
 import random
 import ./card { Bout, Finish }
 import ./cast { Performer }
+import ./layout { dollars }
 import ./memory { total_heat }
 
 // Types each line, and returns the answer to the last.
@@ -252,5 +253,32 @@ test "each match settles just the heat that the card promised" (seed: Int) {
     promised = promised_heats(game.play("card"))
     night = game.season.ring_bell().night
     expect promised == night.reactions.map(reaction => total_heat(reaction.settled, night.week))
+  }
+}
+
+test "every payoff, injury and exposure in a season is printed, with the money" (seed: Int) {
+  var game = Session.new(seed), rng = random.stream(seed, 1)
+  while not game.is_over {
+    for _ in 0..rng.below(8) { game.book_at_random(edit rng) }
+    _ = game.play("roster; secrets; feuds")
+    var twin = copy game.season
+    report = twin.ring_bell()
+    takings = twin.fund - game.season.fund
+    answer = game.play(if game.season.card.bouts.is_empty() { "skip" } else { "bell" })
+    text = answer.words().list().join(" ")
+
+    payoffs = report.night.reactions.filter(reaction => reaction.bonus > 0)
+    expect text.count("REVENGE!") == payoffs.size
+    expect payoffs.all(payoff => text.contains("comes back with {dollars(payoff.bonus)}."))
+    expect text.contains("Tickets {dollars(5 * report.night.attendance)} ")
+    expect text.contains("Revenge bonus {dollars(payoffs.sum(payoff => payoff.bonus))} ")
+    expect text.contains("For the roof {dollars(takings)} ")
+    if game.is_over {
+      expect text.contains("stands at {dollars(twin.fund)}.")
+    } else {
+      expect text.contains("Roof fund: {dollars(twin.fund)} ")
+      expect text.count("INJURY:") == report.aftermath.injuries.size
+      expect text.count("EXPOSED:") == report.exposed.size
+    }
   }
 }
