@@ -80,22 +80,6 @@ pub proof fn nobody_wrestles_twice(card: Card, index: Int) {
         and not other.has_wrestler(card.bouts[index].loser)
     }
   }
-
-  is_only_match(card, index, card.bouts[index].winner)
-  is_only_match(card, index, card.bouts[index].loser)
-}
-
-proof fn is_only_match(card: Card, index: Int, who: Performer) {
-  require 0 <= index < card.bouts.size, card.bouts[index].has_wrestler(who)
-  claim every at, other in card.bouts { at == index or not other.has_wrestler(who) }
-
-  bouts = card.bouts
-  count_join(bouts[..index], bouts[index..], bout => bout.winner == who or bout.loser == who)
-  count_join(
-    bouts[..index + 1],
-    bouts[index + 1..],
-    bout => bout.winner == who or bout.loser == who,
-  )
 }
 
 pub fn Card.new() -> Card { Card {} }
