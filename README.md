@@ -37,24 +37,28 @@ These hold for every season and every booking. They're about the game's state an
 - No wrong is paid for twice, and no tape is played twice.
 - The bonus is a nickel from each person in the hall for each point of heat in the wrongs that the match settled, rounded down to a dollar, and nothing else adds to it. A squash pays half as much again, and the undercard half, except in the finale.
 - A wrong's heat rises every week until it's ripe, and then falls every week until it's gone. Then it's off the crowd's list, and can't be settled.
-- A wrong that's on the list stays there until it goes stale, its feud is exposed, or the victim's honest win settles it. That each new wrong goes on the list, and as which kind, is only tested.
-- The fund changes by $5 a head and the bonuses, less the costs. The head count and the costs are only tested.
+- Each wrong that's shown is remembered just once, and goes on the crowd's list unless it's avenged that night.
+- If one of two who began the night as allies wrongs the other, the crowd remembers a betrayal between them. Beyond that, a wrong's kind is only tested.
+- A wrong that's on the list stays there until it goes stale, its feud is exposed, or the victim's honest win settles it.
+- The fund changes by $5 a head and the bonuses, less $200 in rent, $60 a match and $20 a run-in. A dark hall sells no tickets, and any show draws more than the regulars. The exact head count is only tested.
 
 **Secrets**
+- Every season starts with the same crowd, whatever its secrets are.
 - The night's matches, the crowd's reactions and the gate depend only on the card, the week and what the crowd already knew. The crowd that goes home depends only on those, and on which pairs were exposed.
 - Only real friends whose feud is open after the show are exposed. Each pair costs eight regulars, down to the last 20, loses its feud unpaid and counts as allies. Nothing else about the crowd changes.
 - Which of those pairs are spotted is luck. That the tapes on the shelf don't tilt it is only tested.
 
 **The card**
-- Nobody who's injured wrestles or runs in. An injury lasts just as long as the report says, which is one to three Sundays.
-- Nobody wrestles twice in a night, or takes a loss that costs more goodwill than they have. That cost is the one on the `rules` page. Spending and earning goodwill are only tested.
+- Nobody who's injured wrestles or runs in. A run-in is by someone outside the match, and is aimed at someone in it.
+- Only those who wrestled get hurt, and each injury is in that night's report. It lasts just as long as the report says, which is one to three Sundays.
+- Nobody wrestles twice in a night, or takes a loss that costs more goodwill than they have. That cost is the one on the `rules` page, and it's just what the loser spends. Earning goodwill is only tested.
 - A match is accepted whenever there's room for it, and it's between two people who are free, fit and willing.
 - A booking that's turned down changes nothing.
 
 ## What's only tested
 Random seasons are compared with a plain model, week by week. It keeps its own card and shelf, so it checks run-ins, cuts, moves and reveals. It also works out attendance, costs, regulars, fame, alliances, goodwill and the list of wrongs. It's told only the luck: who's friends, who's hurt, who's spotted and what's caught on tape.
 
-The chances of an injury, an exposure and a new tape are tested by counting many draws. Reading commands and the printed text are tested by examples. Three scripted promoters check that patience wins the game, and haste doesn't.
+The chances of an injury, an exposure and a new tape are tested by counting many draws. Random seasons check that the printed card gives the heat that each match then settles, and that payoffs, injuries, exposures and money are printed. Random feuds check when one is called ripe. Reading commands and the rest of the text are tested by examples. Three scripted promoters check that patience wins the game, and haste doesn't.
 
 The proofs are about calls that return, so that the game never crashes is only tested. Overflow, and the ranges of goodwill, fame and regulars, are checked at run time wherever the compiler couldn't rule a fault out.
 
