@@ -190,6 +190,9 @@ pub fn Season.ring_bell(edit self) -> Report {
   card = replace(edit @card, Card.new())
   aftermath = @backstage.work(card, @crowd)
   night = @crowd.watch(card, @week)
+
+  // The show leaves no stale wrong, and an exposure only takes wrongs off the list.
+  prove every wrong in @crowd.memory.open { wrong.due_heat(@week + 1) > 0 }
   exposed = @backstage.spot_friends(@crowd)
   @crowd.learn_of_friendships(exposed)
   report = Report { night, costs: costs_of(card), aftermath, exposed }
