@@ -29,7 +29,7 @@ The game's own `rules` page (src/help.stet) gives heat, bonuses, goodwill and wh
 - Rent is $200 even for a skipped week, each wrestler gets $30 and a run-in $20. The fund may go into debt, and the season goes on.
 - There are 60 regulars at first, and never fewer than 20. Each Sunday, even a dark one, a seventh of them drift off. A match wins 2, and 1 more for every 4 points of heat that it settles, but a rematch loses 2. One or two surprises win 2 each, and more than that lose 3 in all. A forgotten wrong loses 2.
 - Revenge at a heat below 20 still uses up its wrongs, but earns no fame and can count as a rematch.
-- The feuds list goes by the total heat of one offender's wrongs to one victim. It says RIPE NOW when that has just risen and will get no higher, except in the finale, which is every feud's last chance.
+- The feuds list goes by the total heat of one offender's wrongs to one victim, leaving out any that are now forgotten. It says RIPE NOW when that has just risen and will get no higher, except in the finale, which is every feud's last chance.
 - A victim who wins by cheating settles nothing, and starts a grudge the other way.
 - A save makes two performers allies, unless there's an open wrong between them. A betrayal ends the alliance.
 - Goodwill is at most 6. A run-in costs none, but it isn't a night off.
