@@ -234,6 +234,7 @@ pub fn Crowd.learn_of_friendships(edit self, pairs: [Pair]) {
     @memory.open.count_of(wrong) == if is_dropped { 0 } else { (old @memory.open).count_of(wrong) }
   }
 
+  claim every wrong in @memory.open { (old @memory.open).has(wrong) }
   claim @memory.seen == old @memory.seen and @memory.avenged == old @memory.avenged
   claim every pair: Pair {
     @allies.has(pair) == ((old @allies).has(pair) or pairs.has(pair))
