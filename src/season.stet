@@ -195,7 +195,6 @@ pub fn Season.ring_bell(edit self) -> Report {
   prove every wrong in @crowd.memory.open { wrong.due_heat(@week + 1) > 0 }
   exposed = @backstage.spot_friends(@crowd)
   @crowd.learn_of_friendships(exposed)
-  prove every wrong in @crowd.memory.open { wrong.due_heat(@week + 1) > 0 }
   report = Report { night, costs: costs_of(card), aftermath, exposed }
   @fund += night.gate() - report.costs
   @week += 1
