@@ -3,6 +3,7 @@ import unicode
 import ./backstage { Backstage, Condition }
 import ./cast { Pair, Performer }
 import ./commentary { footage }
+import ./layout { dollars }
 import ./memory { total_heat }
 import ./season { Season }
 
@@ -56,9 +57,10 @@ pub fn card(season: Season) -> Text {
     return "The card is empty. Book a match, as in: rex beats dot"
   }
 
+  forecast = season.forecast()
   var text = "Sunday's card\n"
   if season.card.tape is some(tape) { text.add("  Reveal: {footage(tape)}\n") }
-  for index, reaction in season.forecast().reactions {
+  for index, reaction in forecast.night.reactions {
     bout = reaction.bout
     billing = if season.card.is_main_event(index) { " (main event)" } else { "" }
     text.add(
@@ -75,4 +77,5 @@ pub fn card(season: Season) -> Text {
   }
 
   text
+    + "Expect {forecast.night.attendance} people, and {dollars(forecast.takings)} for the roof.\n"
 }

@@ -52,6 +52,12 @@ pub data Report {
   exposed: List<Pair>,  // the friendships that got out after the show
 }
 
+// What the bell would bring, with the card as it stands.
+pub data Forecast {
+  night: Night,
+  takings: Int,  // the dollars for the roof, after rent and pay
+}
+
 pub fn Season.new(seed: Int) -> Season {
   // Every season starts with the same crowd, whatever its secrets are.
   claim identical(result.crowd, Crowd.new())
@@ -105,11 +111,11 @@ pub fn Season.book(edit self, booking: Booking) {
   @card = draft
 }
 
-// How the crowd would take the card as it stands.
-pub fn Season.forecast(self) -> Night {
+pub fn Season.forecast(self) -> Forecast {
   require not @is_over()
 
-  seen_from_the_seats(@crowd, @card, @week).0
+  night = seen_from_the_seats(@crowd, @card, @week).0
+  Forecast { night, takings: night.gate() - costs_of(@card) }
 }
 
 // Puts on the show, and moves to the next week. With an empty card, the hall stays dark.
@@ -141,6 +147,10 @@ pub fn Season.ring_bell(edit self) -> Report {
   claim @fund == old @fund + result.night.gate() - result.costs
   claim result.costs
     == 200 + (old @card.bouts).sum(bout => if bout.run_in is none { 60 } else { 80 })
+
+  // The head count and the money are just what the card forecast.
+  claim result.night == (old self).forecast().night
+  claim @fund == old @fund + (old self).forecast().takings
 
   // Nothing but the show adds to the wrongs that were seen, or to those that were paid for.
   claim every wrong: Wrong {

@@ -21,6 +21,7 @@ test "each booking shows the card" {
     Sunday's card
       1. Sal Salami squashes Pip the Kid
       2. Rex Platinum beats Dot Postal (main event)
+    Expect 108 people, and $220 for the roof.
 
     """
 }
@@ -280,5 +281,18 @@ test "every payoff, injury and exposure in a season is printed, with the money" 
       expect text.count("INJURY:") == report.aftermath.injuries.size
       expect text.count("EXPOSED:") == report.exposed.size
     }
+  }
+}
+
+test "a card ends with the head count and the money that the bell then gives" (seed: Int) {
+  var game = Session.new(seed), rng = random.stream(seed, 1)
+  while not game.season.is_over() {
+    for _ in 0..rng.below(8) { game.book_at_random(edit rng) }
+    board = game.play("card")
+    fund = game.season.fund
+    night = game.season.ring_bell().night
+    if night.reactions.is_empty() { continue }
+    takings = dollars(game.season.fund - fund)
+    expect board.ends_with("\nExpect {night.attendance} people, and {takings} for the roof.\n")
   }
 }
