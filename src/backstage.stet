@@ -87,9 +87,9 @@ pub fn Backstage.sting(self, bout: Bout, crowd: Crowd) -> Int {
   }
 }
 
-fn Backstage.require_fit(self, who: Performer) {
+pub fn Backstage.require_fit(self, who: Performer, weeks_ahead: Int = 0) {
   sundays_out = @condition(who).sundays_out
-  if sundays_out > 0 { fail Refusal.injured(who, sundays_out) }
+  if sundays_out > weeks_ahead { fail Refusal.injured(who, sundays_out) }
 }
 
 pub fn Backstage.require_consent(self, bout: Bout, crowd: Crowd) {

@@ -2,7 +2,7 @@
 import unicode
 import ./backstage { Backstage, Condition }
 import ./cast { Pair, Performer }
-import ./commentary { footage }
+import ./commentary { footage, matchup }
 import ./layout { dollars }
 import ./memory { total_heat }
 import ./season { Season }
@@ -74,6 +74,10 @@ pub fn card(season: Season) -> Text {
         "     Run-in: {run_in.intruder.first_name()} {run_in.deed.verb} {run_in.target.first_name()}\n"
       )
     }
+  }
+
+  if season.card.promise is some(poster) {
+    text.add("  Announce: {matchup(poster.pair)}, in week {poster.week}\n")
   }
 
   text

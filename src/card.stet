@@ -1,5 +1,6 @@
 // The card is the script for one Sunday: all that will happen in front of the audience.
 import ./cast { Performer }
+import ./poster { Poster }
 
 pub const max_bouts = 3
 
@@ -60,10 +61,19 @@ pub type Mistake =
   | no_such_secret
   | no_show
   | no_reveal
+  | no_show_to_announce
+  | week_out_of_reach(this_week: Int)
+  | week_taken(Poster)
+  | no_promise
 
 // The tape opens the show, and the last bout is the main event.
-pub type Card { pub readonly bouts: List<Bout> = [], pub readonly tape: Tape? = none }
-  claim if @bouts.is_empty() { @tape is none }
+pub type Card {
+  pub readonly bouts: List<Bout> = [],
+  pub readonly tape: Tape? = none,
+  pub readonly promise: Poster? = none,  // It goes up at the bell.
+}
+  claim if @bouts.is_empty() { @tape is none and @promise is none }
+  claim if @promise is some(poster) { poster.pair.first != poster.pair.second }
   claim @bouts.size <= max_bouts
   claim every bout in @bouts { bout.winner != bout.loser }
   claim every bout in @bouts { bout.run_in_fits() }
@@ -155,7 +165,10 @@ fn Card.index_of(self, number: Int) -> Int {
 
 pub fn Card.cut(edit self, number: Int) {
   _ = @bouts.remove(@index_of(number))
-  if @bouts.is_empty() { @tape = none }
+  if @bouts.is_empty() {
+    @tape = none
+    @promise = none
+  }
 }
 
 pub fn Card.cut_run_in(edit self, number: Int) {
@@ -178,4 +191,16 @@ pub fn Card.play_tape(edit self, tape: Tape) {
 pub fn Card.cut_tape(edit self) {
   if @tape is none { fail Mistake.no_reveal }
   @tape = none
+}
+
+// Announces this match, in place of any other.
+pub fn Card.announce(edit self, poster: Poster) {
+  if @bouts.is_empty() { fail Mistake.no_show_to_announce }
+  if poster.pair.first == poster.pair.second { fail Mistake.own_opponent }
+  @promise = poster
+}
+
+pub fn Card.cut_promise(edit self) {
+  if @promise is none { fail Mistake.no_promise }
+  @promise = none
 }

@@ -1,7 +1,7 @@
 // Reads one line of the promoter's typing.
 import printf
 import ./card { Bout, Deed, Finish, RunIn }
-import ./cast { Performer }
+import ./cast { Pair, Performer }
 import ./season { Booking }
 
 pub type Command =
@@ -16,7 +16,7 @@ pub type Command =
   | help
   | quit
 
-pub type Misread = unknown_command | unknown_name(Text) | not_a_number(Text)
+pub type Misread = unknown_command | unknown_name(Text) | not_a_number(Text) | not_a_week(Text)
 
 pub fn parse(line: Str) -> Command {
   lowered = line.lower_ascii()
@@ -31,7 +31,10 @@ pub fn parse(line: Str) -> Command {
     ["help"] | ["?"] => :help
     ["quit"] => :quit
     ["reveal", word] => :book(:play_tape(parse_number(word)))
+    ["promise", one, other, word] =>
+      :book(:promise(Pair.of(parse_name(one), parse_name(other)), parse_week(word)))
     ["cut", "reveal"] => :book(:cut_tape)
+    ["cut", "promise"] => :book(:cut_promise)
     ["cut", word] => :book(:cut(parse_number(word)))
     ["cut", "run-in", word] => :book(:cut_run_in(parse_number(word)))
     ["main", word] => :book(:main_event(parse_number(word)))
@@ -56,6 +59,8 @@ fn parse_name(word: Str) -> Performer {
 
 fn parse_number(word: Str) -> Int { word.to_int() else fail Misread.not_a_number(word) }
 
+fn parse_week(word: Str) -> Int { word.to_int() else fail Misread.not_a_week(word) }
+
 pub fn Misread.message(self) -> Text {
   match self {
     :unknown_command => "That isn't a command. Type help for the list."
@@ -65,5 +70,6 @@ pub fn Misread.message(self) -> Text {
     }
     :not_a_number(word) =>
       "That needs a number from the list, not {printf.replace_control_chars(word)}."
+    :not_a_week(word) => "That needs a week's number, not {printf.replace_control_chars(word)}."
   }
 }

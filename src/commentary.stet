@@ -1,6 +1,6 @@
 // Tells the story of a show. It's given only what the audience saw.
 import ./card { Bout, Tape, max_bouts }
-import ./cast { Performer }
+import ./cast { Pair, Performer }
 import ./crowd { Night, Reaction, Screening, Surprise }
 import ./layout { dollars, join_with_and }
 import ./memory { Wrong, total_heat }
@@ -62,8 +62,13 @@ pub fn night(show: Night) -> Text {
   if show.screening is some(screening) { text.add("\nCAUGHT ON TAPE\n  {projection(screening)}\n") }
   for index, reaction in show.reactions {
     billing = if index == show.reactions.size - 1 { "MAIN EVENT" } else { "MATCH {index + 1}" }
-    text.add("\n{billing}: {poster(reaction.bout)}\n")
+    text.add("\n{billing}: {matchup(Pair.of(reaction.bout.winner, reaction.bout.loser))}\n")
     for paragraph in action(reaction, show.week, index) { text.add("  {paragraph}\n") }
+  }
+
+  if show.announced is some(poster) {
+    text.add("\nANNOUNCED: {matchup(poster.pair)}, in week {poster.week}!\n")
+    text.add("  The poster is on the door before the chairs are stacked.\n")
   }
 
   if show.is_overbooked() {
@@ -85,9 +90,9 @@ fn projection(screening: Screening) -> Text {
   "The raffle is cut short as the projector flickers on. It's {footage(screening.tape)}! {shock}"
 }
 
-// The names go in alphabetical order, so that the poster doesn't give the winner away.
-fn poster(bout: Bout) -> Text {
-  [bout.winner.ring_name, bout.loser.ring_name].sorted().join(" vs. ")
+// The names go in alphabetical order, so that they don't give the winner away.
+pub fn matchup(pair: Pair) -> Text {
+  [pair.first.ring_name, pair.second.ring_name].sorted().join(" vs. ")
 }
 
 fn action(reaction: Reaction, week: Int, index: Int) -> List<Text> {

@@ -4,6 +4,7 @@ import ./calendar { Week }
 import ./card { Bout, Card, Finish, RunIn, Tape, nobody_wrestles_twice }
 import ./cast { Pair, Performer }
 import ./memory { Memory, Offense, Wrong, total_heat }
+import ./poster { Poster }
 
 const ticket_price = 5
 const diehards = 20  // These regulars come however bad the show gets.
@@ -20,6 +21,7 @@ pub type Crowd {
   pub readonly regulars: Regulars = 60,
   pub readonly memory: Memory = Memory.new(),
   pub readonly allies: List<Pair> = [],
+  pub readonly posters: List<Poster> = [],  // the promises that it's waiting on
   fame: [Fame; 8],
   last_met: Map<Pair, Int> = Map(),  // the week of each pair's latest match
 }
@@ -72,6 +74,7 @@ pub data Night {
   attendance: Int,
   screening: Screening?,
   reactions: List<Reaction>,
+  announced: Poster?,
   gone_stale: List<Wrong>,
 }
 
@@ -92,6 +95,10 @@ pub fn Crowd.new() -> Crowd {
 }
 
 pub fn Crowd.fame_of(self, performer: Performer) -> Int { @fame[Int(performer)] }
+
+pub fn Crowd.poster_for(self, week: Int) -> Poster? {
+  @posters.first_where(poster => poster.week == week)
+}
 
 pub fn Crowd.watch(edit self, card: Card, week: Week) -> Night {
   // The crowd comes to know of no wrong but those that are acted out or played on tape tonight.
@@ -213,11 +220,13 @@ pub fn Crowd.watch(edit self, card: Card, week: Week) -> Night {
     reactions.push(@watch_bout(bout, Stage { week, attendance, has_top_billing }))
   }
 
+  if card.promise is some(poster) { @posters.push(poster) }
   night = Night {
     week,
     attendance,
     screening,
     reactions,
+    announced: card.promise,
     gone_stale: @memory.forget_stale(week + 1),
   }
 

@@ -1,7 +1,10 @@
 // Says why a booking was turned down.
 import ./backstage { Refusal }
+import ./calendar { last_week }
 import ./card { Mistake, max_bouts }
 import ./cast { Performer }
+import ./commentary { matchup }
+import ./poster { max_notice }
 
 pub fn mistake(reason: Mistake) -> Text {
   match reason {
@@ -17,7 +20,18 @@ pub fn mistake(reason: Mistake) -> Text {
     :no_such_secret => "No tape has that number. Type secrets for the list."
     :no_show => "Nobody comes just for a tape. Book a match first."
     :no_reveal => "There's no tape on the card."
+    :no_show_to_announce => "There's no show to announce it at. Book a match first."
+    :week_out_of_reach(this_week) => "A promise is for 1 to {max_notice} weeks ahead, within the season. {weeks_in_reach(this_week)}"
+    :week_taken(poster) => "Week {poster.week} already has a poster: {matchup(poster.pair)}."
+    :no_promise => "There's no promise on the card."
   }
+}
+
+fn weeks_in_reach(this_week: Int) -> Text {
+  first = this_week + 1
+  last = min(this_week + max_notice, last_week)
+  if first > last { return "No week is left." }
+  if first == last { "That leaves week {last}." } else { "That leaves weeks {first} to {last}." }
 }
 
 pub fn refusal(reason: Refusal) -> Text {

@@ -5,11 +5,13 @@ import ./card { Bout, Card, Mistake, RunIn }
 import ./cast { Pair, Performer }
 import ./crowd { Crowd, Night }
 import ./memory { Wrong }
+import ./poster { Poster, max_notice }
 
 pub const roof_price = 6000
 const rent = 200
 const match_fee = 30  // for each wrestler
 const run_in_fee = 20
+const poster_fee = 40
 
 // A change to Sunday's card.
 pub type Booking =
@@ -20,6 +22,8 @@ pub type Booking =
   | main_event(Int)
   | play_tape(Int)
   | cut_tape
+  | promise(pair: Pair, week: Int)
+  | cut_promise
 
 pub type Season {
   pub readonly week: Int = 1,
@@ -105,10 +109,24 @@ pub fn Season.book(edit self, booking: Booking) {
       draft.play_tape(@backstage.tapes[number - 1])
     }
     :cut_tape => draft.cut_tape()
+    :promise(pair, week) => draft.announce(@draft_poster(pair, week))
+    :cut_promise => draft.cut_promise()
   }
 
   for bout in draft.bouts { @backstage.require_consent(bout, @crowd) }
   @card = draft
+}
+
+// The poster for a promise that's made tonight, if that week is free and both will be fit for it.
+fn Season.draft_poster(self, pair: Pair, week: Int) -> Poster {
+  if not @week < week <= min(@week + max_notice, last_week) {
+    fail Mistake.week_out_of_reach(@week)
+  }
+
+  if @crowd.poster_for(week) is some(other) { fail Mistake.week_taken(other) }
+  @backstage.require_fit(pair.first, weeks_ahead: week - @week)
+  @backstage.require_fit(pair.second, weeks_ahead: week - @week)
+  Poster { pair, week, announced: @week }
 }
 
 pub fn Season.forecast(self) -> Forecast {
@@ -146,7 +164,9 @@ pub fn Season.ring_bell(edit self) -> Report {
   // The fund gets the tickets and the bonuses, less the costs, and nothing else.
   claim @fund == old @fund + result.night.gate() - result.costs
   claim result.costs
-    == 200 + (old @card.bouts).sum(bout => if bout.run_in is none { 60 } else { 80 })
+    == 200
+      + (old @card.bouts).sum(bout => if bout.run_in is none { 60 } else { 80 })
+      + (if old @card.promise is none { 0 } else { 40 })
 
   // The head count and the money are just what the card forecast.
   claim result.night == (old self).forecast().night
@@ -212,7 +232,8 @@ pub fn Season.ring_bell(edit self) -> Report {
 }
 
 fn costs_of(card: Card) -> Int {
-  rent + 2 * match_fee * card.bouts.size + run_in_fee * card.run_in_count()
+  printing = if card.promise is none { 0 } else { poster_fee }
+  rent + 2 * match_fee * card.bouts.size + run_in_fee * card.run_in_count() + printing
 }
 
 // What this crowd makes of this card, and the crowd that goes home. It's given no secret.

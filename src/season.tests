@@ -8,11 +8,15 @@ import ./cast { Performer }
 // `heats` has the heat in each week, from the night of the wrong.
 data Grudge { offender: Performer, victim: Performer, week: Int, heats: List<Int> }
 
+data Promise { pair: Pair, week: Int, made: Int }
+
 data Model {
   friends: List<Pair>,
   shelf: List<Tape>,
   bouts: List<Bout> = [],
   tape: Tape? = none,
+  promise: Promise? = none,
+  posters: List<Promise> = [],
   goodwill: Map<Performer, Int> = Map.of(Performer.all, who => (who, who.humility)),
   fame: Map<Performer, Int> = Map.of(Performer.all, who => (who, who.first_fame)),
   back_in_week: Map<Performer, Int> = Map.of(Performer.all, who => (who, 1)),
@@ -51,6 +55,15 @@ fn Model.allows(self, bout: Bout, week: Int) -> Bool {
     and [bout.winner, bout.loser].all(who => not names.has(who) and @back_in_week[who] <= week)
 }
 
+fn Model.allows_promise(self, pair: Pair, due: Int, week: Int) -> Bool {
+  not @bouts.is_empty()
+    and pair.first != pair.second
+    and [1, 2, 3, 4].has(due - week)
+    and due <= 12
+    and @posters.all(poster => poster.week != due)
+    and [pair.first, pair.second].all(who => @back_in_week[who] <= due)
+}
+
 fn Model.interrupt(edit self, run_in: RunIn) -> Bool {
   for edit bout in @bouts {
     wrestlers = [bout.winner, bout.loser]
@@ -76,10 +89,20 @@ fn Model.book(edit self, booking: Booking, week: Int) -> Bool {
     :play_tape(number) if 1 <= number <= @shelf.size and not @bouts.is_empty() =>
       @tape = @shelf[number - 1]
     :cut_tape if @tape is not none => @tape = none
+    :promise(pair, due) if @allows_promise(pair, due, week) => @promise = Promise {
+      pair,
+      week: due,
+      made: week,
+    }
+    :cut_promise if @promise is not none => @promise = none
     else => return false
   }
 
-  if @bouts.is_empty() { @tape = none }
+  if @bouts.is_empty() {
+    @tape = none
+    @promise = none
+  }
+
   true
 }
 
@@ -167,6 +190,7 @@ fn Model.show(edit self, week: Int, heads: Int) -> List<Int> {
   forgotten = @open_grudges(week).size - @open_grudges(week + 1).size
   won += [0, 2, 4, -3, -3][surprises] - 2 * forgotten
   @regulars = max(@regulars - @regulars / 7 + won, 20)
+  if @promise.take() is some(promise) { @posters.push(promise) }
   bonuses
 }
 
@@ -184,7 +208,12 @@ fn Model.hear(edit self, report: Report) {
   }
 }
 
+fn Promise.of(poster: Poster) -> Promise {
+  Promise { pair: poster.pair, week: poster.week, made: poster.announced }
+}
+
 fn Model.check(self, game: Season) {
+  expect game.crowd.posters.map(poster => Promise.of(poster)) == @posters
   expect game.card.bouts.is_empty() and game.backstage.tapes == @shelf
   expect game.crowd.regulars == @regulars
   expect Set.of(game.crowd.allies) == @allies
@@ -208,6 +237,17 @@ fn anyone(edit rng: random.Rng) -> Performer { Performer.all[rng.below(8)] }
 fn book_in_both(edit game: Season, edit model: Model, booking: Booking) {
   expect game.accepts(booking) == model.book(booking, game.week)
   expect game.card.bouts == model.bouts and game.card.tape == model.tape
+  expect game.card.promise.map(poster => Promise.of(poster)) == model.promise
+}
+
+// The promise is often between two with a history, and sometimes for a week that's out of reach.
+fn random_promise(model: Model, week: Int, edit rng: random.Rng) -> Booking {
+  var pair = Pair.of(anyone(edit rng), anyone(edit rng))
+  if rng.below(3) > 0 and rng.choice(model.open_grudges(week)) is some(grudge) {
+    pair = Pair.of(grudge.offender, grudge.victim)
+  }
+
+  :promise(pair, week + rng.below(6))
 }
 
 fn book_at_random(edit game: Season, edit model: Model, edit rng: random.Rng) {
@@ -235,10 +275,15 @@ fn book_at_random(edit game: Season, edit model: Model, edit rng: random.Rng) {
       :cut(number),
       :cut_run_in(number),
       :cut_tape,
+      :cut_promise,
     ]
 
     book_in_both(edit game, edit model, :bout(bout))
     book_in_both(edit game, edit model, :run_in(run_in))
+    if rng.below(3) == 0 {
+      book_in_both(edit game, edit model, random_promise(model, game.week, edit rng))
+    }
+
     book_in_both(edit game, edit model, changes[rng.below(changes.size)])
   }
 }
@@ -256,7 +301,8 @@ fn play_beside_model(seed: Int) -> Int {
     bonuses = model.show(before.week, heads)
     expect report.night.reactions.map(reaction => reaction.bonus) == bonuses
     pay = before.card.bouts.sum(bout => if bout.run_in is none { 60 } else { 80 })
-    expect game.fund == before.fund + 5 * heads + bonuses.sum() - 200 - pay
+    printing = if before.card.promise is none { 0 } else { 40 }
+    expect game.fund == before.fund + 5 * heads + bonuses.sum() - 200 - pay - printing
     model.hear(report)
     model.check(game)
     total += bonuses.sum()

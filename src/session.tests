@@ -1,8 +1,9 @@
 import random
 import ./card { Bout, Finish }
-import ./cast { Performer }
+import ./cast { Pair, Performer }
 import ./layout { dollars }
 import ./memory { total_heat }
+import ./poster { Poster }
 
 // Types each line, and returns the answer to the last.
 fn Session.play(edit self, lines: Str) -> Text {
@@ -295,4 +296,75 @@ test "a card ends with the head count and the money that the bell then gives" (s
     takings = dollars(game.season.fund - fund)
     expect board.ends_with("\nExpect {night.attendance} people, and {takings} for the roof.\n")
   }
+}
+
+test "a second promise replaces the first, and its poster goes up at the bell for $40" {
+  var game = Session.new(1)
+  expect game.play("vic beats pip; promise dot sal 5; promise rex mona 3") == """
+    Sunday's card
+      1. Vic Voltage beats Pip the Kid (main event)
+      Announce: Mona Molar vs. Rex Platinum, in week 3
+    Expect 72 people, and $60 for the roof.
+
+    """
+
+  expect game.season.crowd.posters.is_empty()
+  night = game.play("bell")
+  expect night.contains("ANNOUNCED: Mona Molar vs. Rex Platinum, in week 3!")
+  expect night.contains("Rent and pay   -$300")
+  expect game.season.crowd.posters == [Poster { pair: Pair.of(:rex, :mona), week: 3, announced: 1 }]
+  expect game.play("june beats otis; promise dot sal 3")
+    == "Week 3 already has a poster: Mona Molar vs. Rex Platinum."
+}
+
+test "a promise that's turned down says why, and leaves the one before it" {
+  out_of_reach = "A promise is for 1 to 4 weeks ahead, within the season. That leaves weeks 2 to 5."
+  (line, answer) = each(
+    ("promise dot dot 3", "It takes two to wrestle."),
+    ("promise dot sal 1", out_of_reach),
+    ("promise dot sal 6", out_of_reach),
+    ("promise dot sal {Int.min_value()}", out_of_reach),
+    ("promise dot sal {Int.max_value()}", out_of_reach),
+  )
+
+  card = "vic beats pip; promise rex mona 3"
+  expect last_answer("vic beats pip; {line}") == answer
+  expect last_answer("{card}; {line}; bell") == last_answer("{card}; bell")
+}
+
+expect last_answer("promise dot sal 3") == "There's no show to announce it at. Book a match first."
+expect last_answer("vic beats pip; cut promise") == "There's no promise on the card."
+
+expect last_answer("skip;".repeat(10) + "vic beats pip; promise dot sal 13")
+  .ends_with("leaves week 12.")
+
+expect last_answer("skip;".repeat(11) + "vic beats pip; promise dot sal 13")
+  .ends_with("No week is left.")
+
+test "a promise goes when it's cut, or when every match is" {
+  cut = each("cut promise", "cut 1; vic beats pip")
+  expect last_answer("vic beats pip; promise dot sal 3; {cut}; bell")
+    == last_answer("vic beats pip; bell")
+}
+
+test "a promise is no surprise" {
+  card = "rex beats dot; sal saves dot; reveal 1"
+  expect last_answer("{card}; bell").ends_with("Regulars: 58.")
+  expect last_answer("{card}; promise vic pip 3; bell").contains("Regulars: 58.")
+}
+
+// Dot is out for weeks 3 and 4, and is promised to Rex for week 3. Vic is her ally in the ring, and
+// June is her real friend.
+fn game_with_dot_injured() -> Session {
+  var game = Session.new(11)
+  _ = game.play("rex cheats dot; vic saves dot; promise dot rex 3; bell")
+  expect game.play("dot beats pip; rex attacks dot; bell").contains("is out for 2 Sundays.")
+  game
+}
+
+test "someone who's injured can only be promised for a week when they'll be back" {
+  var game = game_with_dot_injured()
+  expect game.play("vic beats rex; promise dot pip 4") == "Dot is injured, and out for 2 Sundays."
+  expect game.play("promise dot pip 5").contains("Announce: Dot Postal vs. Pip the Kid, in week 5")
+  expect not game.play("cut promise").contains("Announce")
 }
