@@ -3,6 +3,7 @@ import unicode
 import ./backstage { Backstage, Condition }
 import ./cast { Pair, Performer }
 import ./commentary { footage, matchup }
+import ./crowd { Night }
 import ./layout { dollars }
 import ./memory { total_heat }
 import ./season { Season }
@@ -53,11 +54,11 @@ fn pairs(title: Str, list: [Pair]) -> Text {
 }
 
 pub fn card(season: Season) -> Text {
+  forecast = season.forecast()
   if season.card.bouts.is_empty() {
-    return "The card is empty. Book a match, as in: rex beats dot"
+    return "The card is empty. Book a match, as in: rex beats dot\n{prospect(forecast.night)}"
   }
 
-  forecast = season.forecast()
   var text = "Sunday's card\n"
   if season.card.tape is some(tape) { text.add("  Reveal: {footage(tape)}\n") }
   for index, reaction in forecast.night.reactions {
@@ -80,6 +81,20 @@ pub fn card(season: Season) -> Text {
     text.add("  Announce: {matchup(poster.pair)}, in week {poster.week}\n")
   }
 
+  text.add(prospect(forecast.night))
+  text.add(
+    "Expect {forecast.night.attendance} people, and {dollars(forecast.takings)} for the roof.\n"
+  )
   text
-    + "Expect {forecast.night.attendance} people, and {dollars(forecast.takings)} for the roof.\n"
+}
+
+// What would come of tonight's poster, if there is one.
+fn prospect(night: Night) -> Text {
+  outcome = night.outcome else return ""
+  fate = match outcome.verdict {
+    :kept => "kept"
+    :broken => "BROKEN, and cost {night.walkouts.with_noun("regular", "regulars")}"
+  }
+
+  "Tonight's poster: {matchup(outcome.poster.pair)}\n  The promise would be {fate}.\n"
 }

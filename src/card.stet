@@ -1,4 +1,5 @@
 // The card is the script for one Sunday: all that will happen in front of the audience.
+import ./calendar { is_finale }
 import ./cast { Performer }
 import ./poster { Poster }
 
@@ -124,6 +125,18 @@ pub spec fn Card.wrong_count(self) -> Int {
 }
 
 pub fn Card.is_main_event(self, index: Int) -> Bool { index == @bouts.size - 1 }
+
+pub fn Card.has_top_billing(self, index: Int, week: Int) -> Bool {
+  @is_main_event(index) or is_finale(week)
+}
+
+// Returns who they wrestle, if that match has top billing.
+pub fn Card.top_opponent(self, performer: Performer, week: Int) -> Performer? {
+  index = try @bouts.find_where(bout => bout.has_wrestler(performer))
+  if not @has_top_billing(index, week) { return none }
+  bout = @bouts[index]
+  if bout.winner == performer { bout.loser } else { bout.winner }
+}
 
 pub fn Card.run_in_count(self) -> Int { @bouts.count(bout => bout.run_in is not none) }
 

@@ -4,6 +4,7 @@ import ./cast { Pair, Performer }
 import ./crowd { Night, Reaction, Screening, Surprise }
 import ./layout { dollars, join_with_and }
 import ./memory { Wrong, total_heat }
+import ./poster { Outcome }
 
 // In these lines, $A is the one who acts, $B is the other one, and $MOVE is $A's finisher.
 const openings: List<Text> = [
@@ -57,8 +58,13 @@ const saves: List<Text> = [
 ]
 
 pub fn night(show: Night) -> Text {
-  if show.reactions.is_empty() { return "The hall stays dark. A few regulars try the door.\n" }
-  var text = "{show.attendance} people find a folding chair.\n"
+  var text = if show.reactions.is_empty() {
+    "The hall stays dark. A few regulars try the door.\n"
+  } else {
+    "{show.attendance} people find a folding chair.\n"
+  }
+
+  if show.outcome is some(outcome) { text.add("\n{reckoning(outcome, show.walkouts)}") }
   if show.screening is some(screening) { text.add("\nCAUGHT ON TAPE\n  {projection(screening)}\n") }
   for index, reaction in show.reactions {
     billing = if index == show.reactions.size - 1 { "MAIN EVENT" } else { "MATCH {index + 1}" }
@@ -76,6 +82,28 @@ pub fn night(show: Night) -> Text {
   }
 
   text
+}
+
+fn reckoning(outcome: Outcome, walkouts: Int) -> Text {
+  names = matchup(outcome.poster.pair)
+  match outcome.verdict {
+    :kept => "PROMISE KEPT: {names}\n"
+    :broken => {
+      loss = if walkouts == 0 {
+        "Only the diehards are left, and they'll put up with anything."
+      } else {
+        "It costs you {walkouts.with_noun("regular", "regulars")}."
+      }
+
+      "PROMISE BROKEN: {names}\n  {excuse(outcome.injured)} {loss}\n"
+    }
+  }
+}
+
+fn excuse(injured: [Performer]) -> Text {
+  if injured.is_empty() { return "Somebody rips the poster off the door." }
+  names = join_with_and(injured.map(who => "{who.first_name()}"))
+  "{names} {if injured.size == 1 { "is" } else { "are" }} out injured, and most people understand."
 }
 
 pub fn footage(tape: Tape) -> Text { fill("$A {tape.prank.story}", tape.offender, tape.victim) }

@@ -4,7 +4,7 @@ import ./calendar { Week }
 import ./card { Bout, Card, Finish, RunIn, Tape, nobody_wrestles_twice }
 import ./cast { Pair, Performer }
 import ./memory { Memory, Offense, Wrong, total_heat }
-import ./poster { Poster }
+import ./poster { Outcome, Poster, Verdict }
 
 const ticket_price = 5
 const diehards = 20  // These regulars come however bad the show gets.
@@ -76,6 +76,8 @@ pub data Night {
   reactions: List<Reaction>,
   announced: Poster?,
   gone_stale: List<Wrong>,
+  outcome: Outcome?,  // of the poster for tonight
+  walkouts: Int = 0,  // the regulars who left over a broken promise
 }
 
 pub fn Night.ticket_money(self) -> Int { @attendance * ticket_price }
@@ -100,7 +102,8 @@ pub fn Crowd.poster_for(self, week: Int) -> Poster? {
   @posters.first_where(poster => poster.week == week)
 }
 
-pub fn Crowd.watch(edit self, card: Card, week: Week) -> Night {
+// `injured` has those on tonight's poster who are out.
+pub fn Crowd.watch(edit self, card: Card, week: Week, injured: [Performer] = []) -> Night {
   // The crowd comes to know of no wrong but those that are acted out or played on tape tonight.
   claim every wrong: Wrong {
     if wrong.week != week or not card.shows_wrong(wrong.offender, wrong.victim) {
@@ -173,6 +176,7 @@ pub fn Crowd.watch(edit self, card: Card, week: Week) -> Night {
     every wrong in @memory.open { wrong.due_heat(week + 1) > 0 }
   }
 
+  outcome = @open_doors(card, week, injured)
   attendance = @turnout(card)
   screening = card.tape.map(tape => Screening {
     tape,
@@ -216,21 +220,24 @@ pub fn Crowd.watch(edit self, card: Card, week: Week) -> Night {
     }
 
     proof nobody_wrestles_twice(card, index)
-    has_top_billing = card.is_main_event(index) or calendar.is_finale(week)
+    has_top_billing = card.has_top_billing(index, week)
     reactions.push(@watch_bout(bout, Stage { week, attendance, has_top_billing }))
   }
 
   if card.promise is some(poster) { @posters.push(poster) }
-  night = Night {
+  var night = Night {
     week,
     attendance,
     screening,
     reactions,
     announced: card.promise,
     gone_stale: @memory.forget_stale(week + 1),
+    outcome,
   }
 
   @change_regulars(night.excitement() - @expectation())
+  night.walkouts = min(outcome?.penalty() else 0, @regulars - diehards)
+  @change_regulars(-night.walkouts)
   night
 }
 
@@ -258,7 +265,19 @@ pub fn Crowd.learn_of_friendships(edit self, pairs: [Pair]) {
   }
 }
 
-// Each name on the poster brings its own fans, and twice as many for the main event.
+// Takes down the poster for tonight, if there is one, and holds the card to it.
+fn Crowd.open_doors(edit self, card: Card, week: Week, injured: [Performer]) -> Outcome? {
+  poster = try @poster_for(week)
+  outcome = Outcome { poster, verdict: judge(poster.pair, card, week), injured }
+  @posters.retain(each => each.week != week)
+  outcome
+}
+
+fn judge(pair: Pair, card: Card, week: Week) -> Verdict {
+  if card.top_opponent(pair.first, week) == pair.second { :kept } else { :broken }
+}
+
+// Each name on the card brings its own fans, and twice as many for the main event.
 fn Crowd.turnout(self, card: Card) -> Int {
   if card.bouts.is_empty() { return 0 }
   var heads = @regulars

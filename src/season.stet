@@ -129,10 +129,16 @@ fn Season.draft_poster(self, pair: Pair, week: Int) -> Poster {
   Poster { pair, week, announced: @week }
 }
 
+// These are the only injuries that the crowd is told of.
+fn Season.injured_on_poster(self) -> List<Performer> {
+  poster = @crowd.poster_for(@week) else return []
+  [poster.pair.first, poster.pair.second].filter(who => @backstage.condition(who).sundays_out > 0)
+}
+
 pub fn Season.forecast(self) -> Forecast {
   require not @is_over()
 
-  night = seen_from_the_seats(@crowd, @card, @week).0
+  night = seen_from_the_seats(@crowd, @card, @week, @injured_on_poster()).0
   Forecast { night, takings: night.gate() - costs_of(@card) }
 }
 
@@ -141,13 +147,11 @@ pub fn Season.ring_bell(edit self) -> Report {
   require not @is_over()
   claim @week == old @week + 1
 
-  // Nothing backstage has a part in the show, the gate or the crowd, but the friendships that get
-  // out.
-  claim result.night == seen_from_the_seats(old @crowd, old @card, old @week).0
-  claim identical(
-    @crowd,
-    after_hearing(seen_from_the_seats(old @crowd, old @card, old @week).1, result.exposed),
-  )
+  // Nothing backstage has a part in the show, the gate or the crowd, but an injury to someone on
+  // tonight's poster, and the friendships that get out.
+  spec show = seen_from_the_seats(old @crowd, old @card, old @week, (old self).injured_on_poster())
+  claim result.night == show.0
+  claim identical(@crowd, after_hearing(show.1, result.exposed))
 
   // Only real friends are exposed, once in a night, and only if the show left their feud open.
   claim @backstage.friends == old @backstage.friends
@@ -156,9 +160,7 @@ pub fn Season.ring_bell(edit self) -> Report {
   }
 
   claim every pair in result.exposed {
-    any wrong in seen_from_the_seats(old @crowd, old @card, old @week).1.memory.open {
-      Pair.of(wrong.offender, wrong.victim) == pair
-    }
+    any wrong in show.1.memory.open { Pair.of(wrong.offender, wrong.victim) == pair }
   }
 
   // The fund gets the tickets and the bonuses, less the costs, and nothing else.
@@ -217,9 +219,10 @@ pub fn Season.ring_bell(edit self) -> Report {
       or any injury in result.aftermath.injuries { injury.who == who }
   }
 
+  injured = @injured_on_poster()  // This has to come before tonight's injuries and recoveries.
   card = replace(edit @card, Card.new())
   aftermath = @backstage.work(card, @crowd)
-  night = @crowd.watch(card, @week)
+  night = @crowd.watch(card, @week, injured)
 
   // The show leaves no stale wrong, and an exposure only takes wrongs off the list.
   prove every wrong in @crowd.memory.open { wrong.due_heat(@week + 1) > 0 }
@@ -237,8 +240,13 @@ fn costs_of(card: Card) -> Int {
 }
 
 // What this crowd makes of this card, and the crowd that goes home. It's given no secret.
-fn seen_from_the_seats(take audience: Crowd, card: Card, week: Week) -> (Night, Crowd) {
-  night = audience.watch(card, week)
+fn seen_from_the_seats(
+  take audience: Crowd,
+  card: Card,
+  week: Week,
+  injured: [Performer],
+) -> (Night, Crowd) {
+  night = audience.watch(card, week, injured)
   (night, audience)
 }
 

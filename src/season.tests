@@ -167,8 +167,19 @@ fn Model.meet(edit self, bout: Bout, week: Int, heat: Int) -> Int {
   if is_recent and heat < 20 { -2 } else { 2 + heat / 4 }
 }
 
+// Returns the regulars who'll leave over tonight's poster.
+fn Model.open_doors(edit self, week: Int) -> Int {
+  poster = @posters.first_where(each => each.week == week) else return 0
+  @posters = @posters.filter(each => each != poster)
+  billed = if week == 12 { @bouts[..] } else { @bouts.last_items(1) }
+  meetings = billed.map(bout => Pair.of(bout.winner, bout.loser))
+  if meetings.has(poster.pair) { return 0 }
+  is_excused = @back_in_week[poster.pair.first] > week or @back_in_week[poster.pair.second] > week
+  if is_excused { 4 } else { 10 }
+}
+
 // Returns each bout's bonus.
-fn Model.show(edit self, week: Int, heads: Int) -> List<Int> {
+fn Model.show(edit self, week: Int, heads: Int, let_down: Int) -> List<Int> {
   bouts = replace(edit @bouts, [])
   tape = @tape.take()
   @update_goodwill(bouts)
@@ -190,6 +201,7 @@ fn Model.show(edit self, week: Int, heads: Int) -> List<Int> {
   forgotten = @open_grudges(week).size - @open_grudges(week + 1).size
   won += [0, 2, 4, -3, -3][surprises] - 2 * forgotten
   @regulars = max(@regulars - @regulars / 7 + won, 20)
+  @regulars = max(@regulars - let_down, 20)
   if @promise.take() is some(promise) { @posters.push(promise) }
   bonuses
 }
@@ -288,17 +300,28 @@ fn book_at_random(edit game: Season, edit model: Model, edit rng: random.Rng) {
   }
 }
 
+// Tries for the match on tonight's poster. Later bookings may cut it, or take its top billing.
+fn book_for_poster(edit game: Season, edit model: Model, edit rng: random.Rng) {
+  poster = model.posters.first_where(each => each.week == game.week) else return
+  names = rng.sample([poster.pair.first, poster.pair.second], 2)
+  bout = Bout { winner: names[0], loser: names[1], finish: Finish.all[rng.below(3)] }
+  book_in_both(edit game, edit model, :bout(bout))
+}
+
 // Returns the season's bonuses.
 fn play_beside_model(seed: Int) -> Int {
   var game = Season.new(seed), rng = random.stream(seed, 1), total = 0
   var model = Model { friends: game.backstage.friends, shelf: game.backstage.tapes }
   while not game.is_over() {
+    book_for_poster(edit game, edit model, edit rng)
     book_at_random(edit game, edit model, edit rng)
+    if rng.below(2) == 0 { book_in_both(edit game, edit model, :main_event(1)) }
     before = copy game
     report = game.ring_bell()
+    let_down = model.open_doors(before.week)
     heads = model.heads(model.bouts)
     expect report.night.attendance == heads
-    bonuses = model.show(before.week, heads)
+    bonuses = model.show(before.week, heads, let_down)
     expect report.night.reactions.map(reaction => reaction.bonus) == bonuses
     pay = before.card.bouts.sum(bout => if bout.run_in is none { 60 } else { 80 })
     printing = if before.card.promise is none { 0 } else { 40 }
@@ -308,6 +331,7 @@ fn play_beside_model(seed: Int) -> Int {
     total += bonuses.sum()
   }
 
+  expect game.crowd.posters.is_empty()
   total
 }
 

@@ -368,3 +368,82 @@ test "someone who's injured can only be promised for a week when they'll be back
   expect game.play("promise dot pip 5").contains("Announce: Dot Postal vs. Pip the Kid, in week 5")
   expect not game.play("cut promise").contains("Announce")
 }
+
+// It's week 6. Sal's betrayal of Dot is ripe, and their match has been promised since week 2.
+fn game_on_the_promised_night() -> Session {
+  var game = Session.new(1)
+  _ = game.play("rex beats dot; sal saves dot; bell; dot beats pip; sal attacks dot")
+  expect game.play("promise dot sal 6; bell").contains("Rent and pay   -$320")
+  _ = game.play("sal beats vic; bell; sal beats otis; bell; mona beats june; bell")
+  game
+}
+
+test "a promise is kept by the main event, with any winner and finish" {
+  var game = game_on_the_promised_night()
+  main_event = each("dot beats sal", "dot squashes sal", "sal beats dot", "sal cheats dot")
+  expect game.play("vic beats pip; {main_event}").contains("The promise would be kept")
+  expect game.play("bell").contains("PROMISE KEPT: Dot Postal vs. Sal Salami")
+  expect game.season.crowd.posters.is_empty()
+}
+
+test "a promise is broken by putting the match on the undercard" {
+  var game = game_on_the_promised_night()
+  expect game.play("dot squashes sal; vic beats pip")
+    .contains("The promise would be BROKEN, and cost 10 regulars.\nExpect 69 people")
+  night = game.play("bell")
+  expect night.contains("PROMISE BROKEN: Dot Postal vs. Sal Salami")
+  expect night.contains("It costs you 10 regulars.") and night.contains("69 people find")
+  expect night.contains("Revenge bonus   $155") and night.contains("Regulars: 43.")
+  expect not game.play("skip").contains("PROMISE")
+}
+
+test "a dark hall breaks a promise, as the empty card warns" {
+  var game = game_on_the_promised_night()
+  expect game.play("card") == """
+    The card is empty. Book a match, as in: rex beats dot
+    Tonight's poster: Dot Postal vs. Sal Salami
+      The promise would be BROKEN, and cost 10 regulars.
+
+    """
+
+  night = game.play("skip")
+  expect night.contains("The hall stays dark.") and night.contains("PROMISE BROKEN")
+  expect night.contains("Regulars: 24.")
+}
+
+test "a broken promise costs only the regulars above the last 20" {
+  (dark_weeks, lost, told) = each(
+    (4, "8 regulars", "It costs you 8 regulars."),
+    (9, "0 regulars", "Only the diehards are left"),
+  )
+
+  var game = Session.new(1)
+  _ = game.play(
+    "skip;".repeat(dark_weeks) + "vic beats pip; promise dot sal {dark_weeks + 2}; bell"
+  )
+  expect game.play("card").contains("and cost {lost}.")
+  night = game.play("skip")
+  expect night.contains(told) and night.contains("Regulars: 20.")
+}
+
+test "an injury softens a broken promise, and a poster doesn't override it" {
+  var game = game_with_dot_injured()
+  expect game.play("dot beats rex") == "Dot is injured, and out for 2 Sundays."
+  night = game.play("june cheats rex; bell")
+  expect night.contains("Dot is out injured, and most people understand. It costs you 4 regulars.")
+  expect night.contains("84 people find") and night.contains("Regulars: 43.")
+}
+
+expect last_answer("vic beats pip; promise dot rex 2; bell; dot beats rex")
+  .starts_with("Rex refuses.")
+
+test "settling the feud early doesn't release the promoter" {
+  var game = Session.new(1)
+  _ = game.play("vic beats pip; reveal 1; promise june otis 3; bell; june beats otis; bell")
+  expect game.play("rex beats dot; bell").contains("It costs you 10 regulars.")
+}
+
+test "the finale tells of a broken promise too" {
+  expect last_answer("skip;".repeat(10) + "vic beats pip; promise dot sal 12; bell; skip")
+    .contains("PROMISE BROKEN")
+}
