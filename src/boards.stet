@@ -2,7 +2,7 @@
 import unicode
 import ./backstage { Backstage, Condition }
 import ./cast { Pair, Performer }
-import ./commentary { footage, matchup }
+import ./commentary { extra_people, footage, matchup }
 import ./crowd { Night }
 import ./layout { dollars }
 import ./memory { total_heat }
@@ -92,7 +92,7 @@ pub fn card(season: Season) -> Text {
 fn prospect(night: Night) -> Text {
   outcome = night.outcome else return ""
   fate = match outcome.verdict {
-    :kept => "kept"
+    :kept => "kept, and draw {extra_people(outcome.extra)}"
     :broken => "BROKEN, and cost {night.walkouts.with_noun("regular", "regulars")}"
   }
 

@@ -87,7 +87,7 @@ pub fn night(show: Night) -> Text {
 fn reckoning(outcome: Outcome, walkouts: Int) -> Text {
   names = matchup(outcome.poster.pair)
   match outcome.verdict {
-    :kept => "PROMISE KEPT: {names}\n"
+    :kept => "PROMISE KEPT: {names}\n  The poster brought in {extra_people(outcome.extra)}.\n"
     :broken => {
       loss = if walkouts == 0 {
         "Only the diehards are left, and they'll put up with anything."
@@ -99,6 +99,8 @@ fn reckoning(outcome: Outcome, walkouts: Int) -> Text {
     }
   }
 }
+
+pub fn extra_people(count: Int) -> Text { count.with_noun("extra person", "extra people") }
 
 fn excuse(injured: [Performer]) -> Text {
   if injured.is_empty() { return "Somebody rips the poster off the door." }

@@ -177,7 +177,7 @@ pub fn Crowd.watch(edit self, card: Card, week: Week, injured: [Performer] = [])
   }
 
   outcome = @open_doors(card, week, injured)
-  attendance = @turnout(card)
+  attendance = @turnout(card) + (outcome?.extra else 0)
   screening = card.tape.map(tape => Screening {
     tape,
     offense: @witness(tape.offender, tape.victim, :sabotage, week),
@@ -268,9 +268,10 @@ pub fn Crowd.learn_of_friendships(edit self, pairs: [Pair]) {
 // Takes down the poster for tonight, if there is one, and holds the card to it.
 fn Crowd.open_doors(edit self, card: Card, week: Week, injured: [Performer]) -> Outcome? {
   poster = try @poster_for(week)
-  outcome = Outcome { poster, verdict: judge(poster.pair, card, week), injured }
   @posters.retain(each => each.week != week)
-  outcome
+  verdict = judge(poster.pair, card, week)
+  sold = if verdict is :broken { [] } else { @memory.sell(poster.pair) }
+  Outcome { poster, verdict, injured, sold, extra: poster.draw(sold) }
 }
 
 fn judge(pair: Pair, card: Card, week: Week) -> Verdict {

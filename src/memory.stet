@@ -65,6 +65,7 @@ pub type Memory {
   pub readonly seen: List<Wrong> = [],
   pub readonly open: List<Wrong> = [],  // neither avenged nor forgotten
   pub readonly avenged: List<Wrong> = [],
+  pub readonly sold: List<Wrong> = [],  // those that have sold tickets, through a poster
 }
   // Only a wrong that was seen can be avenged, and no more often than it was seen.
   claim every wrong: Wrong {
@@ -102,6 +103,18 @@ pub fn Memory.owed(self, victim: Performer, offender: Performer) -> List<Wrong> 
 
 pub fn Memory.has_feud(self, pair: Pair) -> Bool {
   @open.any(wrong => Pair.of(wrong.offender, wrong.victim) == pair)
+}
+
+// The open wrongs between these two, in either direction, that have yet to sell a ticket.
+pub fn Memory.unsold(self, pair: Pair) -> List<Wrong> {
+  @open.filter(wrong => Pair.of(wrong.offender, wrong.victim) == pair and not @sold.has(wrong))
+}
+
+// Uses those wrongs to sell tickets, and returns them. They stay open.
+pub fn Memory.sell(edit self, pair: Pair) -> List<Wrong> {
+  wrongs = @unsold(pair)
+  @sold.extend(wrongs)
+  wrongs
 }
 
 // Settles all that the offender owes the victim, and returns those wrongs.

@@ -34,3 +34,14 @@ test "a stale wrong can't be avenged" {
   expect memory.forget_stale(6) == [cheated]
   expect memory.avenge(:dot, :rex) == []
 }
+
+test "a pair's open wrongs sell tickets once, in either direction, and can still be avenged" {
+  var memory = Memory.new()
+  payback = Wrong { ..cheated, offender: :dot, victim: :rex }
+  again = Wrong { ..cheated, week: 2 }
+  for wrong in [cheated, payback, Wrong { ..cheated, victim: :pip }] { memory.witness(wrong) }
+  expect memory.sell(Pair.of(:dot, :rex)) == [cheated, payback]
+  memory.witness(again)
+  expect memory.sell(Pair.of(:dot, :rex)) == [again]
+  expect memory.avenge(:dot, :rex) == [cheated, again]
+}

@@ -6,7 +6,13 @@ import ./card { Deed, Finish, Tape }
 import ./cast { Performer }
 
 // `heats` has the heat in each week, from the night of the wrong.
-data Grudge { offender: Performer, victim: Performer, week: Int, heats: List<Int> }
+data Grudge {
+  offender: Performer,
+  victim: Performer,
+  week: Int,
+  heats: List<Int>,
+  has_sold: Bool = false,
+}
 
 data Promise { pair: Pair, week: Int, made: Int }
 
@@ -167,15 +173,27 @@ fn Model.meet(edit self, bout: Bout, week: Int, heat: Int) -> Int {
   if is_recent and heat < 20 { -2 } else { 2 + heat / 4 }
 }
 
-// Returns the regulars who'll leave over tonight's poster.
-fn Model.open_doors(edit self, week: Int) -> Int {
-  poster = @posters.first_where(each => each.week == week) else return 0
+// Returns the extra people that a kept promise draws.
+fn Model.sell_tickets(edit self, poster: Promise) -> Int {
+  var heat = 0
+  for edit grudge in @grudges {
+    if grudge.has_sold or Pair.of(grudge.offender, grudge.victim) != poster.pair { continue }
+    heat += grudge.heat(poster.week)
+    grudge.has_sold = true
+  }
+
+  min(heat * (poster.week - poster.made) / 4, 60)
+}
+
+// Returns the extra people that tonight's poster draws, and the regulars who'll leave over it.
+fn Model.open_doors(edit self, week: Int) -> (Int, Int) {
+  poster = @posters.first_where(each => each.week == week) else return (0, 0)
   @posters = @posters.filter(each => each != poster)
   billed = if week == 12 { @bouts[..] } else { @bouts.last_items(1) }
   meetings = billed.map(bout => Pair.of(bout.winner, bout.loser))
-  if meetings.has(poster.pair) { return 0 }
+  if meetings.has(poster.pair) { return (@sell_tickets(poster), 0) }
   is_excused = @back_in_week[poster.pair.first] > week or @back_in_week[poster.pair.second] > week
-  if is_excused { 4 } else { 10 }
+  (0, if is_excused { 4 } else { 10 })
 }
 
 // Returns each bout's bonus.
@@ -318,8 +336,8 @@ fn play_beside_model(seed: Int) -> Int {
     if rng.below(2) == 0 { book_in_both(edit game, edit model, :main_event(1)) }
     before = copy game
     report = game.ring_bell()
-    let_down = model.open_doors(before.week)
-    heads = model.heads(model.bouts)
+    (extra, let_down) = model.open_doors(before.week)
+    heads = model.heads(model.bouts) + extra
     expect report.night.attendance == heads
     bonuses = model.show(before.week, heads, let_down)
     expect report.night.reactions.map(reaction => reaction.bonus) == bonuses

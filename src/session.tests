@@ -447,3 +447,65 @@ test "the finale tells of a broken promise too" {
   expect last_answer("skip;".repeat(10) + "vic beats pip; promise dot sal 12; bell; skip")
     .contains("PROMISE BROKEN")
 }
+
+test "a kept promise draws extra people, who buy tickets and pay into the hat" {
+  var game = game_on_the_promised_night()
+  expect game.play("dot squashes sal") == """
+    Sunday's card
+      1. Dot Postal squashes Sal Salami (main event)
+         Revenge, at heat 60
+    Tonight's poster: Dot Postal vs. Sal Salami
+      The promise would be kept, and draw 60 extra people.
+    Expect 135 people, and $1,022 for the roof.
+
+    """
+
+  night = game.play("bell")
+  expect night.contains("135 people find") and night.contains("brought in 60 extra people.")
+  expect night.contains("Revenge bonus    $607") and night.contains("For the roof   $1,022")
+  expect night.contains("Regulars: 51.")
+}
+
+test "a wrong that stays open earns its bonus, but adds nothing to a later poster" {
+  var game = Session.new(1)
+  _ = game.play("vic beats pip; reveal 1; promise june otis 2; bell")
+  second = game.play("otis cheats june; promise june otis 4; bell")
+  expect second.contains("brought in 7 extra people.") and second.contains("83 people find")
+  expect game.play("rex beats dot; bell; june beats otis").contains("Revenge, at heat 30")
+  fourth = game.play("bell")
+  expect fourth.contains("brought in 10 extra people.") and fourth.contains("75 people find")
+  expect fourth.contains("The hat comes back with $112.")
+}
+
+test "tonight's tape is too late to sell tickets" {
+  night = last_answer("vic beats pip; promise june otis 2; bell; june beats otis; reveal 1; bell")
+  expect night.contains("PROMISE KEPT") and night.contains("brought in 0 extra people.")
+  expect night.contains("74 people find") and night.contains("The hat comes back with $25.")
+}
+
+test "a broken promise leaves its wrongs for a later poster" {
+  var game = Session.new(1)
+  _ = game.play("vic beats pip; reveal 1; promise june otis 2; bell")
+  expect game.play("rex beats dot; promise june otis 3; bell").contains("PROMISE BROKEN")
+  expect game.play("june beats otis; bell").contains("brought in 5 extra people.")
+}
+
+test "a poster draws at most 60, and uses the wrongs above that too" {
+  var game = Session.new(1)
+  _ = game.play("rex beats dot; sal saves dot; bell")
+  _ = game.play("dot beats pip; sal attacks dot; promise dot sal 6; bell")
+  _ = game.play("dot beats otis; sal attacks dot; promise dot sal 7; bell; skip; skip")
+  expect game.play("feuds").contains("heat 90 this Sunday")
+  expect game.play("sal beats dot; bell").contains("brought in 60 extra people.")
+  expect game.play("feuds").contains("heat 60 this Sunday")
+  expect game.play("dot beats sal; bell").contains("brought in 0 extra people.")
+}
+
+test "any match of the finale keeps a promise" {
+  var game = Session.new(1)
+  _ = game.play("skip;".repeat(7) + "dot beats pip; sal attacks dot; bell")
+  _ = game.play("dot beats otis; sal attacks dot; promise dot sal 12; bell; skip; skip")
+  night = game.play("dot beats sal; vic beats pip; bell")
+  expect night.contains("PROMISE KEPT") and night.contains("brought in 37 extra people.")
+  expect night.contains("87 people find") and night.contains("The hat comes back with $217.")
+}
