@@ -93,6 +93,8 @@ fn prospect(night: Night) -> Text {
   outcome = night.outcome else return ""
   fate = match outcome.verdict {
     :kept => "kept, and draw {extra_people(outcome.extra)}"
+    :stand_in(ally) =>
+      "kept by a stand-in, {ally.first_name()}, and draw {extra_people(outcome.extra)}"
     :broken => "BROKEN, and cost {night.walkouts.with_noun("regular", "regulars")}"
   }
 

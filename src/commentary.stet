@@ -86,8 +86,10 @@ pub fn night(show: Night) -> Text {
 
 fn reckoning(outcome: Outcome, walkouts: Int) -> Text {
   names = matchup(outcome.poster.pair)
+  draw = "The poster brought in {extra_people(outcome.extra)}."
   match outcome.verdict {
-    :kept => "PROMISE KEPT: {names}\n  The poster brought in {extra_people(outcome.extra)}.\n"
+    :kept => "PROMISE KEPT: {names}\n  {draw}\n"
+    :stand_in(ally) => "PROMISE KEPT: {names}\n  {absence(outcome.injured)}, so {ally.first_name()} stands in. {draw}\n"
     :broken => {
       loss = if walkouts == 0 {
         "Only the diehards are left, and they'll put up with anything."
@@ -104,8 +106,12 @@ pub fn extra_people(count: Int) -> Text { count.with_noun("extra person", "extra
 
 fn excuse(injured: [Performer]) -> Text {
   if injured.is_empty() { return "Somebody rips the poster off the door." }
+  "{absence(injured)}, and most people understand."
+}
+
+fn absence(injured: [Performer]) -> Text {
   names = join_with_and(injured.map(who => "{who.first_name()}"))
-  "{names} {if injured.size == 1 { "is" } else { "are" }} out injured, and most people understand."
+  if injured.size == 1 { "{names} is out injured" } else { "{names} are out injured" }
 }
 
 pub fn footage(tape: Tape) -> Text { fill("$A {tape.prank.story}", tape.offender, tape.victim) }

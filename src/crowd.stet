@@ -269,13 +269,19 @@ pub fn Crowd.learn_of_friendships(edit self, pairs: [Pair]) {
 fn Crowd.open_doors(edit self, card: Card, week: Week, injured: [Performer]) -> Outcome? {
   poster = try @poster_for(week)
   @posters.retain(each => each.week != week)
-  verdict = judge(poster.pair, card, week)
+  verdict = @judge(poster.pair, card, week, injured)
   sold = if verdict is :broken { [] } else { @memory.sell(poster.pair) }
-  Outcome { poster, verdict, injured, sold, extra: poster.draw(sold) }
+  extra = if verdict is :stand_in(_) { poster.draw(sold) / 2 } else { poster.draw(sold) }
+  Outcome { poster, verdict, injured, sold, extra }
 }
 
-fn judge(pair: Pair, card: Card, week: Week) -> Verdict {
-  if card.top_opponent(pair.first, week) == pair.second { :kept } else { :broken }
+// If just one of the two is out, the crowd accepts that one's ally instead.
+fn Crowd.judge(self, pair: Pair, card: Card, week: Week, injured: [Performer]) -> Verdict {
+  if card.top_opponent(pair.first, week) == pair.second { return :kept }
+  [absent] = injured else return :broken
+  present = if absent == pair.first { pair.second } else { pair.first }
+  opponent = card.top_opponent(present, week) else return :broken
+  if @allies.has(Pair.of(opponent, absent)) { :stand_in(opponent) } else { :broken }
 }
 
 // Each name on the card brings its own fans, and twice as many for the main event.

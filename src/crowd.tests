@@ -163,3 +163,13 @@ test "an exposed friendship ends that feud, and no other" {
 test "the bonus is rounded down once, and not for each head" {
   expect revenge_bonus(7, :squash, Stage { week: 1, attendance: 80, has_top_billing: true }) == 42
 }
+
+test "a stand-in is judged as the doors open, before a tape ends the alliance" {
+  var crowd = Crowd.new(), card = Card.new()
+  _ = crowd.see(1, [sal_saves_dot])
+  crowd.posters.push(Poster { pair: Pair.of(:dot, :pip), week: 2, announced: 1 })
+  card.add(sal_beats_pip)
+  card.play_tape(Tape { offender: :sal, victim: :dot, prank: :cape })
+  expect crowd.watch(card, 2, [:dot]).outcome?.verdict == :stand_in(:sal)
+  expect crowd.allies.is_empty()
+}

@@ -15,7 +15,7 @@ pub fn Poster.draw(self, wrongs: [Wrong]) -> Int {
   min(total_heat(wrongs, @week) * (@week - @announced) / 4, max_draw)
 }
 
-pub type Verdict = kept | broken
+pub type Verdict = kept | stand_in(Performer) | broken
 
 // What came of a poster on its night.
 pub data Outcome {

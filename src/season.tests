@@ -192,6 +192,17 @@ fn Model.open_doors(edit self, week: Int) -> (Int, Int) {
   billed = if week == 12 { @bouts[..] } else { @bouts.last_items(1) }
   meetings = billed.map(bout => Pair.of(bout.winner, bout.loser))
   if meetings.has(poster.pair) { return (@sell_tickets(poster), 0) }
+  for (out, fit) in [
+    (poster.pair.first, poster.pair.second),
+    (poster.pair.second, poster.pair.first),
+  ] {
+    if @back_in_week[out] <= week or @back_in_week[fit] > week { continue }
+    stand_ins = Performer.all.filter(who => @allies.has(Pair.of(who, out)))
+    if stand_ins.any(who => meetings.has(Pair.of(who, fit))) {
+      return (@sell_tickets(poster) / 2, 0)
+    }
+  }
+
   is_excused = @back_in_week[poster.pair.first] > week or @back_in_week[poster.pair.second] > week
   (0, if is_excused { 4 } else { 10 })
 }
@@ -318,17 +329,22 @@ fn book_at_random(edit game: Season, edit model: Model, edit rng: random.Rng) {
   }
 }
 
-// Tries for the match on tonight's poster. Later bookings may cut it, or take its top billing.
+// Tries for the match on tonight's poster, and then for one with somebody's ally in it. Later
+// bookings may cut it, or take its top billing.
 fn book_for_poster(edit game: Season, edit model: Model, edit rng: random.Rng) {
   poster = model.posters.first_where(each => each.week == game.week) else return
   names = rng.sample([poster.pair.first, poster.pair.second], 2)
   bout = Bout { winner: names[0], loser: names[1], finish: Finish.all[rng.below(3)] }
   book_in_both(edit game, edit model, :bout(bout))
+  for name in names {
+    allies = rng.choice(model.allies.keys()) else return
+    loser = if names.has(allies.first) { allies.second } else { allies.first }
+    book_in_both(edit game, edit model, :bout(Bout { winner: name, loser, finish: :dirty }))
+  }
 }
 
-// Returns the season's bonuses.
-fn play_beside_model(seed: Int) -> Int {
-  var game = Season.new(seed), rng = random.stream(seed, 1), total = 0
+fn play_beside_model(seed: Int) -> List<Night> {
+  var game = Season.new(seed), rng = random.stream(seed, 1), nights = List<Night>()
   var model = Model { friends: game.backstage.friends, shelf: game.backstage.tapes }
   while not game.is_over() {
     book_for_poster(edit game, edit model, edit rng)
@@ -346,19 +362,30 @@ fn play_beside_model(seed: Int) -> Int {
     expect game.fund == before.fund + 5 * heads + bonuses.sum() - 200 - pay - printing
     model.hear(report)
     model.check(game)
-    total += bonuses.sum()
+    nights.push(report.night)
   }
 
   expect game.crowd.posters.is_empty()
-  total
+  nights
 }
 
 test "bookings, the gate and the crowd match the model" (seed: Int) {
-  expect play_beside_model(seed) >= 0
+  expect play_beside_model(seed).all(night => night.bonus() >= 0)
 }
 
 test "the random seasons have plenty of revenge in them" {
-  expect List.filled_by(50, seed => play_beside_model(seed)).count(total => total > 0) >= 45
+  seasons = List.filled_by(50, seed => play_beside_model(seed))
+  expect seasons.count(nights => nights.any(night => night.bonus() > 0)) >= 45
+}
+
+test "the random seasons have promises that end in each way" {
+  nights = List.filled_by(300, seed => play_beside_model(seed)).flat_map(each => each)
+  outcomes = nights.filter_map(night => night.outcome)
+  expect outcomes.count(each => each.verdict is :kept and each.extra > 0) >= 50
+  expect outcomes.count(each => each.verdict is :stand_in(_) and each.extra > 0) >= 3
+  for out in 0..=2 {
+    expect outcomes.count(each => each.verdict is :broken and each.injured.size == out) >= 3
+  }
 }
 
 // Plays the newest tape every week, and returns the tapes that were played.

@@ -509,3 +509,27 @@ test "any match of the finale keeps a promise" {
   expect night.contains("PROMISE KEPT") and night.contains("brought in 37 extra people.")
   expect night.contains("87 people find") and night.contains("The hat comes back with $217.")
 }
+
+test "an injured performer's ally can stand in for half of the draw, but settles nothing for them" {
+  var game = game_with_dot_injured()
+  expect game.play("vic beats rex; promise dot pip 5; cut promise")
+    .contains("would be kept by a stand-in, Vic, and draw 6 extra people.\nExpect 86 people")
+  night = game.play("bell")
+  expect night.contains(
+    "Dot is out injured, so Vic stands in. The poster brought in 6 extra people."
+  )
+  expect night.contains("86 people find") and not night.contains("REVENGE")
+  expect night.contains("Regulars: 47.") and night.contains("Dot wants Rex")
+  expect game.season.crowd.memory.unsold(Pair.of(:dot, :rex)).is_empty()
+}
+
+test "a stand-in needs top billing, and to be an ally already" {
+  var game = game_with_dot_injured()
+  card = each("vic beats rex; june beats otis", "june cheats rex; vic saves june")
+  expect game.play(card).contains("BROKEN, and cost 4 regulars.")
+}
+
+test "nobody stands in for someone who's fit" {
+  expect last_answer("rex beats dot; sal saves dot; promise dot pip 2; bell; sal beats pip")
+    .contains("BROKEN, and cost 10 regulars.")
+}
