@@ -242,7 +242,8 @@ pub fn Crowd.watch(edit self, card: Card, week: Week, injured: [Performer] = [])
 }
 
 // Word gets out that two enemies are really friends. Their feud is over, and they count as allies.
-pub fn Crowd.learn_of_friendships(edit self, pairs: [Pair]) {
+// Returns their posters, which are taken down.
+pub fn Crowd.learn_of_friendships(edit self, pairs: [Pair]) -> List<Poster> {
   // Each costs eight regulars, and ends that feud unpaid. The rest is left as it was.
   claim @regulars == max(old @regulars - 8 * pairs.size, 20)
   claim every wrong: Wrong {
@@ -263,6 +264,10 @@ pub fn Crowd.learn_of_friendships(edit self, pairs: [Pair]) {
     @allies.push_unique(pair)
     @change_regulars(-fans_lost_per_exposure)
   }
+
+  taken_down = @posters.filter(poster => pairs.has(poster.pair))
+  @posters.retain(poster => not pairs.has(poster.pair))
+  taken_down
 }
 
 // Takes down the poster for tonight, if there is one, and holds the card to it.

@@ -154,7 +154,7 @@ test "an exposed friendship ends that feud, and no other" {
   var crowd = Crowd.new()
   _ = crowd.see(1, [rex_cheats_dot, Bout { ..sal_beats_pip, finish: :dirty }])
   regulars = crowd.regulars
-  crowd.learn_of_friendships([Pair.of(:dot, :rex)])
+  _ = crowd.learn_of_friendships([Pair.of(:dot, :rex)])
   expect crowd.regulars == regulars - 8 and crowd.allies == [Pair.of(:dot, :rex)]
   night = crowd.see(3, [dot_beats_rex, Bout { winner: :pip, loser: :sal, finish: :clean }])
   expect night.reactions[0].bonus == 0 and night.reactions[1].bonus > 0
@@ -172,4 +172,13 @@ test "a stand-in is judged as the doors open, before a tape ends the alliance" {
   card.play_tape(Tape { offender: :sal, victim: :dot, prank: :cape })
   expect crowd.watch(card, 2, [:dot]).outcome?.verdict == :stand_in(:sal)
   expect crowd.allies.is_empty()
+}
+
+test "an exposure takes down all of that pair's posters, and no others" {
+  friends = Poster { pair: Pair.of(:dot, :rex), week: 3, announced: 1 }
+  others = Poster { pair: Pair.of(:dot, :sal), week: 4, announced: 2 }
+  again = Poster { ..friends, week: 5, announced: 3 }
+  var crowd = Crowd { ..Crowd.new(), posters: [friends, others, again] }
+  expect crowd.learn_of_friendships([friends.pair]) == [friends, again]
+  expect crowd.posters == [others] and crowd.regulars == 52
 }

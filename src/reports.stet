@@ -30,6 +30,10 @@ fn news(report: Report) -> List<Text> {
     )
   }
 
+  for poster in report.taken_down {
+    items.push("The poster for week {poster.week} comes down: {commentary.matchup(poster.pair)}.")
+  }
+
   if aftermath.new_tape is some(tape) {
     items.push("The janitor slips you a secret tape of {commentary.footage(tape)}.")
   }

@@ -53,7 +53,8 @@ pub data Report {
   night: Night,
   costs: Int,
   aftermath: Aftermath,
-  exposed: List<Pair>,  // the friendships that got out after the show
+  exposed: List<Pair>,       // the friendships that got out after the show
+  taken_down: List<Poster>,  // those friends' posters
 }
 
 // What the bell would bring, with the card as it stands.
@@ -227,8 +228,8 @@ pub fn Season.ring_bell(edit self) -> Report {
   // The show leaves no stale wrong, and an exposure only takes wrongs off the list.
   prove every wrong in @crowd.memory.open { wrong.due_heat(@week + 1) > 0 }
   exposed = @backstage.spot_friends(@crowd)
-  @crowd.learn_of_friendships(exposed)
-  report = Report { night, costs: costs_of(card), aftermath, exposed }
+  taken_down = @crowd.learn_of_friendships(exposed)
+  report = Report { night, costs: costs_of(card), aftermath, exposed, taken_down }
   @fund += night.gate() - report.costs
   @week += 1
   report
@@ -252,6 +253,6 @@ fn seen_from_the_seats(
 
 // This crowd, once it has heard of these friendships and of no other secret.
 fn after_hearing(take audience: Crowd, exposed: [Pair]) -> Crowd {
-  audience.learn_of_friendships(exposed)
+  _ = audience.learn_of_friendships(exposed)
   audience
 }

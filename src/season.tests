@@ -246,6 +246,7 @@ fn Model.hear(edit self, report: Report) {
     @regulars = max(@regulars - 8, 20)
     @grudges.retain(grudge => Pair.of(grudge.offender, grudge.victim) != pair)
     @allies.add(pair)
+    @posters.retain(poster => poster.pair != pair)
   }
 }
 

@@ -533,3 +533,13 @@ test "nobody stands in for someone who's fit" {
   expect last_answer("rex beats dot; sal saves dot; promise dot pip 2; bell; sal beats pip")
     .contains("BROKEN, and cost 10 regulars.")
 }
+
+test "an exposure takes down even that night's new poster, at no further cost" {
+  var game = Session.new(11)
+  night = game.play("dot cheats june; promise dot june 3; bell")
+  expect night.contains("EXPOSED: Dot and June") and night.contains("Regulars: 46.")
+  expect night.contains("The poster for week 3 comes down: Dot Postal vs. June Bug.")
+  expect game.season.crowd.posters.is_empty()
+  third = game.play("vic beats pip; bell; mona beats otis; bell")
+  expect not third.contains("PROMISE") and third.contains("Regulars: 38.")
+}
