@@ -3,7 +3,7 @@ import unicode
 import ./backstage { Backstage, Condition }
 import ./cast { Pair, Performer }
 import ./commentary { extra_people, footage, matchup }
-import ./crowd { Night }
+import ./crowd { Crowd, Night }
 import ./layout { dollars }
 import ./memory { total_heat }
 import ./season { Season }
@@ -51,6 +51,21 @@ fn pairs(title: Str, list: [Pair]) -> Text {
   if list.is_empty() { return "" }
   names = list.map(pair => "{pair.first.first_name()} & {pair.second.first_name()}")
   "{title}: {names.join(", ")}\n"
+}
+
+pub fn posters(crowd: Crowd) -> Text {
+  if crowd.posters.is_empty() { return "No posters are up.\n" }
+  var text = "Posters, and what each would draw from the wrongs open now\n"
+  by_week = crowd.posters.sorted_by(poster => poster.week)
+  for index, poster in by_week {
+    draw = poster.draw(crowd.memory.unsold(poster.pair))
+    text.add("  Week {poster.week}: {matchup(poster.pair)}, {extra_people(draw)}\n")
+    if draw > 0 and by_week[..index].any(earlier => earlier.pair == poster.pair) {
+      text.add("    Their earlier poster would use those wrongs first, if it's kept.\n")
+    }
+  }
+
+  text
 }
 
 pub fn card(season: Season) -> Text {

@@ -10,6 +10,7 @@ pub type Command =
   | skip
   | card
   | feuds
+  | posters
   | roster
   | secrets
   | rules
@@ -25,6 +26,7 @@ pub fn parse(line: Str) -> Command {
     ["skip"] => :skip
     ["card"] => :card
     ["feuds"] => :feuds
+    ["posters"] => :posters
     ["roster"] => :roster
     ["secrets"] => :secrets
     ["rules"] => :rules

@@ -1,6 +1,7 @@
 // What the promoter reads after a show, and at the end of the season.
 import unicode
 import ./backstage { Injury }
+import ./boards
 import ./calendar { is_finale, last_week }
 import ./cast { Performer }
 import ./commentary
@@ -74,6 +75,7 @@ pub fn standing(season: Season) -> Text {
     text.add("\nIt's the finale, so every match pays like a main event.")
   }
 
+  if not season.crowd.posters.is_empty() { text.add("\n{boards.posters(season.crowd)}") }
   text
 }
 

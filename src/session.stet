@@ -32,6 +32,7 @@ pub fn Session.answer(edit self, line: Str) -> Text {
     :bell | :skip => @finish_week()
     :card => boards.card(@season)
     :feuds => feuds.talk(@season.crowd.memory, @season.week)
+    :posters => boards.posters(@season.crowd)
     :roster => boards.roster(@season)
     :secrets => boards.secrets(@season.backstage)
     :rules => help.rules()

@@ -219,6 +219,7 @@ fn Session.book_at_random(edit self, edit rng: random.Rng) {
   var rivals: List<(Performer, Performer)> = [(names[0], names[1])]
   rivals += @season.backstage.tapes.map(tape => (tape.victim, tape.offender))
   rivals += @season.crowd.memory.open.map(wrong => (wrong.victim, wrong.offender))
+  rivals += @season.crowd.posters.map(poster => (poster.pair.first, poster.pair.second))
   (winner, loser) = rivals[rng.below(rivals.size)]
   finish = ["beats", "cheats", "squashes"][rng.below(3)]
   number = rng.between(1, 3)
@@ -228,6 +229,7 @@ fn Session.book_at_random(edit self, edit rng: random.Rng) {
     "reveal {number}",
     "main {number}",
     "cut {number}",
+    "promise {winner.name} {loser.name} {@season.week + number}",
   ]
 
   _ = @play("{winner.name} {finish} {loser.name}; {changes[rng.below(changes.size)]}")
@@ -539,7 +541,56 @@ test "an exposure takes down even that night's new poster, at no further cost" {
   night = game.play("dot cheats june; promise dot june 3; bell")
   expect night.contains("EXPOSED: Dot and June") and night.contains("Regulars: 46.")
   expect night.contains("The poster for week 3 comes down: Dot Postal vs. June Bug.")
-  expect game.season.crowd.posters.is_empty()
+  expect game.play("posters") == "No posters are up.\n"
   third = game.play("vic beats pip; bell; mona beats otis; bell")
   expect not third.contains("PROMISE") and third.contains("Regulars: 38.")
+}
+
+test "the posters are listed by week, with what each would draw, and head each week" {
+  var game = Session.new(1)
+  _ = game.play("rex cheats dot; promise dot rex 5; bell; vic beats pip; promise sal mona 6; bell")
+  night = game.play("june beats otis; promise dot rex 4; bell")
+  list = """
+    Posters, and what each would draw from the wrongs open now
+      Week 4: Dot Postal vs. Rex Platinum, 3 extra people
+      Week 5: Dot Postal vs. Rex Platinum, 6 extra people
+        Their earlier poster would use those wrongs first, if it's kept.
+      Week 6: Mona Molar vs. Sal Salami, 0 extra people
+
+    """
+
+  expect game.play("posters") == list and night.ends_with(".\n{list}")
+  expect game.play("rex beats dot; bell")
+    .contains("Week 5: Dot Postal vs. Rex Platinum, 0 extra people\n  Week 6:")
+}
+
+test "each poster that's announced is seen to end once, as the card foretold" (seed: Int) {
+  var game = Session.new(seed), rng = random.stream(seed, 1), up = 0
+  while not game.is_over {
+    for _ in 0..rng.below(8) { game.book_at_random(edit rng) }
+    list = game.play("posters")
+    expect list.count("  Week ") == up
+    board = game.play("card")
+    var twin = copy game.season
+    night = twin.ring_bell().night
+    show = game.play(if night.reactions.is_empty() { "skip" } else { "bell" })
+    up += show.count("ANNOUNCED") - show.count("PROMISE ") - show.count(" comes down: ")
+    expect board.contains("Announce:") == show.contains("ANNOUNCED")
+    expect board.contains("would be kept") == show.contains("PROMISE KEPT")
+    expect board.contains("would be BROKEN") == show.contains("PROMISE BROKEN")
+    outcome = night.outcome else continue
+    if outcome.verdict is :broken {
+      expect board.contains("cost {night.walkouts} regular")
+    } else {
+      expect board.contains("draw {outcome.extra} extra")
+        and show.contains("in {outcome.extra} extra")
+    }
+
+    if outcome.verdict is :kept {
+      line = list.lines().first_where(each => each.starts_with("  Week {night.week}:")) else ""
+      expect line.contains(", {outcome.extra} extra")
+    }
+  }
+
+  expect up == 0
 }
