@@ -29,6 +29,18 @@ The last show includes:
       REVENGE! Sal betrayed Dot in week 2. That score is settled. The whole hall is
       standing on its chairs. The hat comes back with $337.
 
+## Promising a match
+`promise dot sal 6` announces, at this Sunday's show, that Dot will meet Sal in week 6. It needs a match on the card, and `cut promise` drops it. Its poster goes up at the bell, for $40. The week has to be one to four weeks ahead, within the season, free of other posters and clear of both performers' injuries.
+
+- **To keep it,** have the two meet in that week's main event, or in any match of the finale. That draws extra people: the heat of the open wrongs between them as the doors open, times the weeks of notice, divided by four, and at most 60. Each wrong sells tickets only once, though it can still be avenged.
+- **If just one of them is injured,** that one's ally in the ring can stand in, for half of the extra people.
+- **Anything else breaks it,** even a dark hall. That costs ten regulars, or four if either was injured, down to the last 20.
+- **An exposure** takes down that pair's posters, at no further cost.
+
+`posters` and each week's heading list what's been promised. The card says what would come of tonight's poster, and ends with the head count and the sum for the roof.
+
+In the example above, add `promise dot sal 6` after `sal attacks dot`. The last show then draws 135 people instead of 75, and the hat comes back with $607.
+
 ## What's proved
 These hold for every season and every booking. They're about the game's state and the figures in its reports, and stop short of reading commands and printing text.
 
@@ -66,7 +78,7 @@ The proofs are about calls that return, so that the game never crashes is only t
 | In src/ | What it has |
 |-|-|
 | cast, calendar, card | The performers, the weeks, and one Sunday's script |
-| memory, crowd | What the audience has seen, and how it reacts and pays |
+| memory, poster, crowd | What the audience has seen and been promised, and how it reacts and pays |
 | backstage | Injuries, pride, friendships and unplayed tapes |
 | season | The whole game's state, and every change to it |
 | main, session, command | Reading and answering lines |

@@ -22,19 +22,22 @@ pub const commands = """
     sal attacks dot     a run-in: Sal jumps Dot during Dot's match
     sal saves dot       a run-in: Sal comes to help, and they become allies
     reveal 1            open the show by playing secret tape 1
+    promise dot sal 6   announce that Dot will meet Sal in week 6
     main 1              make match 1 the main event
     cut 1               take match 1 off the card
     cut run-in 1        keep match 1, but drop its run-in
     cut reveal          keep the tape a secret after all
+    cut promise         drop tonight's announcement
   Run the week
     bell                put on the show
     skip                leave the hall dark this Sunday
   Look around
-    card                what's booked so far
+    card                what's booked so far, and what it would bring in
     feuds               what the crowd wants settled, and when
+    posters             the matches that you've promised, and their draw
     roster              the performers
     secrets             what you know and the crowd doesn't
-    rules               how heat, money and pride work
+    rules               how heat, money, promises and pride work
     help, quit
   """
 
@@ -60,11 +63,19 @@ pub fn rules() -> Text {
 
     TICKETS go to the regulars, and to the fans of famous names. Hot revenge wins you regulars and makes a star, and a squash moves fame to the winner. You lose regulars by a thin card, a rematch within two weeks, a forgotten wrong or more than two surprises (run-ins and tapes) in a night.
 
+    PROMISES: a show can announce one match, 1 to 4 weeks ahead, for $40. It's no surprise, and names no winner. A week has room for one poster, and you can't promise anyone for a week that their injury covers. To keep it, the two must meet in that week's main event, or in any match of the finale. A poster overrides neither injury nor pride.
+
+    A KEPT PROMISE draws extra people that night: the heat between the two as the doors open, times the weeks of notice, divided by 4, and at most 60. Wrongs in either direction count, but that night's tape is too late. Each wrong sells tickets once, even above the 60, though it can still be avenged.
+
+    A STAND-IN keeps the promise if just one of the two is injured, and the other meets that one's ally in the ring, with the same billing. That draws half as many, and uses the same wrongs. Stand-ins settle only their own scores.
+
+    A BROKEN PROMISE is anything else, even a dark hall. It uses no wrong, and costs 10 regulars, or 4 if either of the two is injured, down to the last 20. Settling the feud early doesn't release you.
+
     PRIDE: a loser spends goodwill, and refuses if there isn't enough. It costs 1 to be cheated, 2 to be beaten and 4 to be squashed, and 1 more if the winner is less famous. A win earns 1, and so does rest for anyone below where they started.
 
     INJURIES get likelier with each match and each beating. A whole night off helps.
 
-    FRIENDS lose to each other for nothing, and get hurt half as often. But each week that they feud, there's one chance in five that they're seen together, which ends the feud unpaid.
+    FRIENDS lose to each other for nothing, and get hurt half as often. But each week that they feud, there's one chance in five that they're seen together, which ends the feud unpaid and takes down their posters at no further cost.
     """
 }
 

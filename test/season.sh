@@ -21,7 +21,16 @@ test "$(grep -c '^===== SUNDAY NIGHT' out)" = 12
 grep -qF 'The roof fund stands at $7,215.' out
 grep -qF 'The hall gets its new roof!' out
 
-# Every line of the season and of the help pages fits an 80-column terminal.
+# A promise is kept, and the card says what the bell will bring.
+tr ';' '\n' <<'END' | "$PROGRAM" --seed 1 >> out
+rex beats dot; sal saves dot; bell; dot beats pip; sal attacks dot; promise dot sal 6; bell
+sal beats vic; bell; sal beats otis; bell; mona beats june; bell; posters; dot squashes sal; bell
+END
+grep -qF 'Week 6: Dot Postal vs. Sal Salami, 60 extra people' out
+grep -qF 'Expect 135 people, and $1,022 for the roof.' out
+grep -qF 'For the roof   $1,022' out
+
+# Every line of those seasons and of the help pages fits an 80-column terminal.
 printf 'help\nrules\n' | "$PROGRAM" >> out
 test -z "$(awk 'length > 79' out)"
 
