@@ -1,6 +1,6 @@
 // How things really stand behind the curtain. The crowd's module never sees any of this.
 import random
-import ./card { Bout, Card, Prank, Tape, nobody_wrestles_twice }
+import ./card { Bout, Card, Prank, Tape, listed, nobody_wrestles_twice }
 import ./cast { Pair, Performer }
 import ./crowd { Crowd }
 
@@ -190,10 +190,6 @@ pub fn Backstage.work(edit self, card: Card, crowd: Crowd) -> Aftermath {
 
   if @rng.below(100) < new_tape_percent { aftermath.new_tape = @catch_prank() }
   aftermath
-}
-
-pub spec fn listed(tape: Tape?) -> [Tape] {
-  if tape is some(one) { [one] } else { [] }
 }
 
 // Adds a tape, and returns it. Real friends don't do this to each other, and the janitor doesn't

@@ -93,6 +93,11 @@ pub proof fn nobody_wrestles_twice(card: Card, index: Int) {
   }
 }
 
+// A card's tape or promise, as a list of at most one.
+pub spec fn listed<T: Exact>(item: T?) -> [T] {
+  if item is some(one) { [one] } else { [] }
+}
+
 pub fn Card.new() -> Card { Card {} }
 
 pub fn Card.has_wrestler(self, performer: Performer) -> Bool {
@@ -124,6 +129,15 @@ pub spec fn Card.wrong_count(self) -> Int {
     + @bouts.count(bout => bout.run_in is some(run_in) and run_in.deed is :attack)
 }
 
+// Whether these two meet in the main event, or in any match of the finale.
+pub spec fn Card.headlines(self, one: Performer, other: Performer, week: Int) -> Bool {
+  any index, bout in @bouts {
+    (index == @bouts.size - 1 or week == 12)
+      and ((bout.winner == one and bout.loser == other)
+        or (bout.winner == other and bout.loser == one))
+  }
+}
+
 pub fn Card.is_main_event(self, index: Int) -> Bool { index == @bouts.size - 1 }
 
 pub fn Card.has_top_billing(self, index: Int, week: Int) -> Bool {
@@ -132,6 +146,8 @@ pub fn Card.has_top_billing(self, index: Int, week: Int) -> Bool {
 
 // Returns who they wrestle, if that match has top billing.
 pub fn Card.top_opponent(self, performer: Performer, week: Int) -> Performer? {
+  claim every other: Performer { (result == other) == @headlines(performer, other, week) }
+
   index = try @bouts.find_where(bout => bout.has_wrestler(performer))
   if not @has_top_billing(index, week) { return none }
   bout = @bouts[index]

@@ -1,7 +1,7 @@
 // The audience. All that it knows comes from the cards that it has watched, and from secrets
 // that got out.
 import ./calendar { Week }
-import ./card { Bout, Card, Finish, RunIn, Tape, nobody_wrestles_twice }
+import ./card { Bout, Card, Finish, RunIn, Tape, listed, nobody_wrestles_twice }
 import ./cast { Pair, Performer }
 import ./memory { Memory, Offense, Wrong, total_heat }
 import ./poster { Outcome, Poster, Verdict }
@@ -102,6 +102,57 @@ pub fn Crowd.poster_for(self, week: Int) -> Poster? {
   @posters.first_where(poster => poster.week == week)
 }
 
+// Whether just one of the pair is out, and this ally of theirs headlines against the other.
+spec fn Crowd.has_stand_in(
+  self,
+  ally: Performer,
+  pair: Pair,
+  card: Card,
+  week: Int,
+  injured: [Performer],
+) -> Bool {
+  (injured == [pair.first]
+      and @allies.has(Pair.of(ally, pair.first))
+      and card.headlines(pair.second, ally, week))
+    or (injured == [pair.second]
+      and @allies.has(Pair.of(ally, pair.second))
+      and card.headlines(pair.first, ally, week))
+}
+
+// A promise is kept by the match on its poster or by a stand-in, and anything else breaks it.
+pub spec fn Crowd.is_fair_verdict(self, outcome: Outcome, card: Card) -> Bool {
+  opaque
+  pair = outcome.poster.pair
+  week = outcome.poster.week
+  is_kept = card.headlines(pair.first, pair.second, week)
+  match outcome.verdict {
+    :kept => is_kept
+    :stand_in(ally) => not is_kept and @has_stand_in(ally, pair, card, week, outcome.injured)
+    :broken => not is_kept
+      and every ally: Performer { not @has_stand_in(ally, pair, card, week, outcome.injured) }
+  }
+}
+
+// A kept promise uses each open wrong between its two that hasn't sold tickets, and no other. A
+// broken one uses none.
+pub spec fn Crowd.is_fair_sale(self, outcome: Outcome) -> Bool {
+  opaque
+  every wrong: Wrong {
+    is_used = outcome.verdict is not :broken
+      and Pair.of(wrong.offender, wrong.victim) == outcome.poster.pair
+      and not @memory.sold.has(wrong)
+    outcome.sold.count_of(wrong) == if is_used { @memory.open.count_of(wrong) } else { 0 }
+  }
+}
+
+// A poster never keeps anyone away. Nobody extra comes but for a wrong that the crowd has already
+// seen, and that has never sold a ticket.
+pub spec fn Crowd.is_honest_draw(self, outcome: Outcome) -> Bool {
+  0 <= outcome.extra <= 60
+    and (outcome.extra == 0 or not outcome.sold.is_empty())
+    and every wrong in outcome.sold { @memory.seen.has(wrong) and not @memory.sold.has(wrong) }
+}
+
 // `injured` has those on tonight's poster who are out.
 pub fn Crowd.watch(edit self, card: Card, week: Week, injured: [Performer] = []) -> Night {
   // The crowd comes to know of no wrong but those that are acted out or played on tape tonight.
@@ -176,6 +227,30 @@ pub fn Crowd.watch(edit self, card: Card, week: Week, injured: [Performer] = [])
     every wrong in @memory.open { wrong.due_heat(week + 1) > 0 }
   }
 
+  // Tonight's poster is judged by what the crowd knew as the doors opened.
+  claim result.outcome?.poster == (old self).poster_for(week)
+  claim if result.outcome is some(outcome) {
+    outcome.injured == injured
+      and (old self).is_fair_verdict(outcome, card)
+      and (old self).is_fair_sale(outcome)
+      and outcome.extra == outcome.due_extra()
+  }
+
+  // Its extra people are added to the usual house. Every wrong that it used goes on the record,
+  // where Memory's claim lets it stand only once.
+  claim result.attendance == (old self).turnout(card) + (result.outcome?.extra else 0)
+  claim @memory.sold == old @memory.sold + (result.outcome?.sold else [])
+  claim if result.outcome is some(outcome) { (old self).is_honest_draw(outcome) }
+
+  // A broken promise costs regulars after the night's usual change, down to the last 20.
+  spec usual = max(old @regulars + result.excitement() - (old self).expectation(), 20)
+  claim @regulars == max(usual - (result.outcome?.due_penalty() else 0), 20)
+  claim result.walkouts == usual - @regulars
+
+  // Tonight's poster comes down, the new one goes up, and the others stay.
+  claim result.announced == card.promise
+  claim @posters == (old @posters).filter(poster => poster.week != week) + listed(card.promise)
+
   outcome = @open_doors(card, week, injured)
   attendance = @turnout(card) + (outcome?.extra else 0)
   screening = card.tape.map(tape => Screening {
@@ -186,6 +261,21 @@ pub fn Crowd.watch(edit self, card: Card, week: Week, injured: [Performer] = [])
   var reactions = List<Reaction>()
   for index, bout in card.bouts {
     invariant reactions.size == index
+    invariant @regulars == old @regulars
+    invariant @memory.avenged
+      == old @memory.avenged + reactions.flat_map(reaction => reaction.settled)
+    invariant every wrong: Wrong {
+      if wrong.week != week or not card.shows_wrong(wrong.offender, wrong.victim) {
+        @memory.seen.count(each => each == wrong) == (old @memory.seen).count(each => each == wrong)
+      }
+    }
+
+    invariant @memory.seen.size
+        + card.bouts[index..].count(later => later.finish is :dirty)
+        + card.bouts[index..].count(
+          later => later.run_in is some(run_in) and run_in.deed is :attack
+        )
+      == old @memory.seen.size + card.wrong_count()
     invariant every wrong in @memory.open { (old @memory.open).has(wrong) or wrong.week == week }
     invariant every reaction in reactions {
       every wrong in reaction.settled { (old @memory.open).has(wrong) or wrong.week == week }
@@ -244,7 +334,8 @@ pub fn Crowd.watch(edit self, card: Card, week: Week, injured: [Performer] = [])
 // Word gets out that two enemies are really friends. Their feud is over, and they count as allies.
 // Returns their posters, which are taken down.
 pub fn Crowd.learn_of_friendships(edit self, pairs: [Pair]) -> List<Poster> {
-  // Each costs eight regulars, and ends that feud unpaid. The rest is left as it was.
+  // Each costs eight regulars, ends that feud unpaid and loses its posters. The rest is left as it
+  // was.
   claim @regulars == max(old @regulars - 8 * pairs.size, 20)
   claim every wrong: Wrong {
     is_dropped = pairs.has(Pair.of(wrong.offender, wrong.victim))
@@ -257,6 +348,9 @@ pub fn Crowd.learn_of_friendships(edit self, pairs: [Pair]) -> List<Poster> {
     @allies.has(pair) == ((old @allies).has(pair) or pairs.has(pair))
   }
 
+  claim @memory.sold == old @memory.sold
+  claim result == (old @posters).filter(poster => pairs.has(poster.pair))
+  claim @posters == (old @posters).filter(poster => not pairs.has(poster.pair))
   claim @fame == old @fame and identical(@last_met, old @last_met)
 
   for pair in pairs {
@@ -272,6 +366,21 @@ pub fn Crowd.learn_of_friendships(edit self, pairs: [Pair]) -> List<Poster> {
 
 // Takes down the poster for tonight, if there is one, and holds the card to it.
 fn Crowd.open_doors(edit self, card: Card, week: Week, injured: [Performer]) -> Outcome? {
+  claim result?.poster == (old self).poster_for(week)
+  claim if result is some(outcome) { (old self).is_honest_draw(outcome) }
+  claim if card.bouts.is_empty() { (result?.extra else 0) == 0 }
+  claim @memory.sold == old @memory.sold + (result?.sold else [])
+  claim @posters == (old @posters).filter(poster => poster.week != week)
+  claim @memory.seen == old @memory.seen
+    and @memory.open == old @memory.open
+    and @memory.avenged == old @memory.avenged
+  claim if result is some(outcome) {
+    outcome.injured == injured
+      and (old self).is_fair_verdict(outcome, card)
+      and (old self).is_fair_sale(outcome)
+      and outcome.extra == outcome.due_extra()
+  }
+
   poster = try @poster_for(week)
   @posters.retain(each => each.week != week)
   verdict = @judge(poster.pair, card, week, injured)
@@ -282,6 +391,8 @@ fn Crowd.open_doors(edit self, card: Card, week: Week, injured: [Performer]) -> 
 
 // If just one of the two is out, the crowd accepts that one's ally instead.
 fn Crowd.judge(self, pair: Pair, card: Card, week: Week, injured: [Performer]) -> Verdict {
+  require injured.all(who => who == pair.first or who == pair.second)
+
   if card.top_opponent(pair.first, week) == pair.second { return :kept }
   [absent] = injured else return :broken
   present = if absent == pair.first { pair.second } else { pair.first }
@@ -291,6 +402,8 @@ fn Crowd.judge(self, pair: Pair, card: Card, week: Week, injured: [Performer]) -
 
 // Each name on the card brings its own fans, and twice as many for the main event.
 fn Crowd.turnout(self, card: Card) -> Int {
+  claim if card.bouts.is_empty() { result == 0 } else { result > @regulars }
+
   if card.bouts.is_empty() { return 0 }
   var heads = @regulars
   for index, bout in card.bouts {
@@ -306,6 +419,17 @@ fn Crowd.watch_bout(edit self, bout: Bout, stage: Stage) -> Reaction {
   claim result.is_earned()
   claim result.bonus == result.due_bonus(stage.week, stage.attendance, stage.has_top_billing)
   claim result.bout == bout
+  claim @memory.avenged == old @memory.avenged + result.settled
+  claim @memory.seen.size
+    == old @memory.seen.size
+      + Int(bout.finish is :dirty)
+      + Int(bout.run_in is some(run_in) and run_in.deed is :attack)
+  claim every wrong: Wrong {
+    if wrong.week != stage.week or not bout.shows_wrong(wrong.offender, wrong.victim) {
+      @memory.seen.count(each => each == wrong) == (old @memory.seen).count(each => each == wrong)
+    }
+  }
+
   claim every wrong in result.settled { (old @memory.open).has(wrong) }
   claim every wrong in old @memory.open {
     if avenges(bout, wrong) { result.settled.has(wrong) } else { @memory.open.has(wrong) }

@@ -72,6 +72,8 @@ pub type Memory {
     @open.count(each => each == wrong) + @avenged.count(each => each == wrong)
       <= @seen.count(each => each == wrong)
   }
+  // The same goes for selling tickets.
+  claim every wrong: Wrong { @sold.count_of(wrong) <= @seen.count_of(wrong) }
 
 pub fn Memory.new() -> Memory { Memory {} }
 

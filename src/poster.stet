@@ -8,7 +8,12 @@ const max_draw = 60       // in people
 const fans_lost_per_broken_promise = 10
 const fans_lost_with_an_excuse = 4
 
-pub data Poster { pair: Pair, week: Week, announced: Week }
+pub data Poster { pair: Pair, week: Week, announced: Week } where announced < week
+
+pub spec fn has_one_a_week(posters: [Poster]) -> Bool {
+  opaque
+  every week: Int { posters.count(poster => poster.week == week) <= 1 }
+}
 
 // The extra people who'd come on the poster's night, on the strength of these wrongs.
 pub fn Poster.draw(self, wrongs: [Wrong]) -> Int {
@@ -24,6 +29,23 @@ pub data Outcome {
   injured: List<Performer>,  // those on the poster who were out
   sold: List<Wrong>,         // the wrongs that it used
   extra: Int,                // the people that it drew
+}
+
+// A kept promise draws the heat of the wrongs that it used, times the weeks of notice, over four,
+// and at most 60. A stand-in draws half of that.
+pub spec fn Outcome.due_extra(self) -> Int {
+  opaque
+  heat = @sold.sum(wrong => wrong.due_heat(@poster.week))
+  full = min(heat * (@poster.week - @poster.announced) / 4, 60)
+  match @verdict {
+    :kept => full
+    :stand_in(_) => full / 2
+    :broken => 0
+  }
+}
+
+pub spec fn Outcome.due_penalty(self) -> Int {
+  if @verdict is not :broken { 0 } else if @injured.size > 0 { 4 } else { 10 }
 }
 
 // The regulars that it drives off, unless too few are left.

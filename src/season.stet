@@ -1,11 +1,11 @@
 // One game. Every change to it goes through the methods here.
-import ./backstage { Aftermath, Backstage, listed }
+import ./backstage { Aftermath, Backstage }
 import ./calendar { Week, last_week }
-import ./card { Bout, Card, Mistake, RunIn }
+import ./card { Bout, Card, Mistake, RunIn, listed }
 import ./cast { Pair, Performer }
 import ./crowd { Crowd, Night }
 import ./memory { Wrong }
-import ./poster { Poster, max_notice }
+import ./poster { Poster, has_one_a_week, max_notice }
 
 pub const roof_price = 6000
 const rent = 200
@@ -47,6 +47,15 @@ pub type Season {
   claim every wrong in @crowd.memory.open { wrong.due_heat(@week) > 0 }
   // Only a tape that's still on the shelf can be played.
   claim if @card.tape is some(tape) { @backstage.tapes.has(tape) }
+  // No poster outlasts its week or the season, and no week has two.
+  claim every poster in @crowd.posters { poster.announced < @week <= poster.week <= 12 }
+  claim has_one_a_week(@crowd.posters)
+  claim every poster in @crowd.posters { poster.pair.first != poster.pair.second }
+  claim if @card.promise is some(promise) {
+    promise.announced == @week
+      and @week < promise.week
+      and every poster in @crowd.posters { poster.week != promise.week }
+  }
 
 // All that came of one Sunday.
 pub data Report {
@@ -85,6 +94,16 @@ spec fn Season.can_book(self, bout: Bout) -> Bool {
     }
 }
 
+spec fn Season.can_promise(self, pair: Pair, week: Int) -> Bool {
+  not @card.bouts.is_empty()
+    and pair.first != pair.second
+    and 1 <= week - @week <= 4
+    and week <= 12
+    and @crowd.posters.all(poster => poster.week != week)
+    and @week + @backstage.condition(pair.first).sundays_out <= week
+    and @week + @backstage.condition(pair.second).sundays_out <= week
+}
+
 pub fn Season.book(edit self, booking: Booking) {
   // A booking that's turned down changes nothing.
   claim if fails { identical(self, old self) }
@@ -96,6 +115,12 @@ pub fn Season.book(edit self, booking: Booking) {
   claim if booking is :bout(bout) {
     succeeds == (old self).can_book(bout)
       and if succeeds { @card.bouts == old @card.bouts + [bout] }
+  }
+
+  // A promise is accepted just when its week is in reach and free, and both will be fit by then.
+  claim if booking is :promise(pair, week) {
+    succeeds == (old self).can_promise(pair, week)
+      and if succeeds { @card.promise?.pair == pair and @card.promise?.week == week }
   }
 
   var draft = copy @card
@@ -132,6 +157,14 @@ fn Season.draft_poster(self, pair: Pair, week: Int) -> Poster {
 
 // These are the only injuries that the crowd is told of.
 fn Season.injured_on_poster(self) -> List<Performer> {
+  claim every who: Performer {
+    result.count_of(who) == Int(
+      @backstage.condition(who).sundays_out > 0
+        and @crowd.poster_for(@week) is some(poster)
+        and (who == poster.pair.first or who == poster.pair.second)
+    )
+  }
+
   poster = @crowd.poster_for(@week) else return []
   [poster.pair.first, poster.pair.second].filter(who => @backstage.condition(who).sundays_out > 0)
 }
@@ -174,6 +207,23 @@ pub fn Season.ring_bell(edit self) -> Report {
   // The head count and the money are just what the card forecast.
   claim result.night == (old self).forecast().night
   claim @fund == old @fund + (old self).forecast().takings
+
+  // Each poster that was up, or goes up tonight, stays up or ends in just one way. It's kept or
+  // broken in its own week, or else taken down because its two were exposed.
+  claim every poster: Poster {
+    (old @crowd.posters).count_of(poster) + Int(old @card.promise == poster)
+      == @crowd.posters.count_of(poster)
+        + Int(result.night.outcome?.poster == poster)
+        + result.taken_down.count_of(poster)
+  }
+
+  claim if result.night.outcome is some(outcome) { outcome.poster.week == old @week }
+  claim every poster in result.taken_down { result.exposed.has(poster.pair) }
+  claim every poster in @crowd.posters { not result.exposed.has(poster.pair) }
+
+  // Nobody extra comes but for a wrong that was seen before tonight, and has never sold a ticket.
+  claim @crowd.memory.sold == old @crowd.memory.sold + (result.night.outcome?.sold else [])
+  claim if result.night.outcome is some(outcome) { (old @crowd).is_honest_draw(outcome) }
 
   // Nothing but the show adds to the wrongs that were seen, or to those that were paid for.
   claim every wrong: Wrong {
@@ -225,9 +275,24 @@ pub fn Season.ring_bell(edit self) -> Report {
   aftermath = @backstage.work(card, @crowd)
   night = @crowd.watch(card, @week, injured)
 
+  prove every reaction in night.reactions {
+    every wrong in reaction.settled { wrong.due_heat(@week) > 0 }
+  }
+
+  // Since no week has two posters, the one that was judged is the only one that came down.
+  proof only_one_comes_down(old @crowd, @week)
+  prove every poster: Poster {
+    (old @crowd.posters).count_of(poster) + Int(card.promise == poster)
+      == @crowd.posters.count_of(poster) + Int(night.outcome?.poster == poster)
+  }
+
+  proof still_one_a_week(old @crowd.posters, @week, card.promise)
+  prove has_one_a_week(@crowd.posters)
+
   // The show leaves no stale wrong, and an exposure only takes wrongs off the list.
   prove every wrong in @crowd.memory.open { wrong.due_heat(@week + 1) > 0 }
   exposed = @backstage.spot_friends(@crowd)
+  proof one_a_week_without(@crowd.posters, exposed)
   taken_down = @crowd.learn_of_friendships(exposed)
   report = Report { night, costs: costs_of(card), aftermath, exposed, taken_down }
   @fund += night.gate() - report.costs
@@ -255,4 +320,37 @@ fn seen_from_the_seats(
 fn after_hearing(take audience: Crowd, exposed: [Pair]) -> Crowd {
   _ = audience.learn_of_friendships(exposed)
   audience
+}
+
+proof fn only_one_comes_down(crowd: Crowd, week: Int) {
+  require crowd.posters.count(poster => poster.week == week) <= 1
+  claim every poster: Poster {
+    crowd.posters.count_of(poster)
+      == crowd.posters.filter(each => each.week != week).count_of(poster)
+        + Int(crowd.poster_for(week) == poster)
+  }
+}
+
+proof fn still_one_a_week(posters: [Poster], week: Int, promise: Poster?) {
+  require has_one_a_week(posters)
+  require if promise is some(new) {
+    every poster in posters { poster.week != new.week }
+  }
+
+  claim has_one_a_week(posters.filter(poster => poster.week != week) + listed(promise))
+
+  spec rest = posters.filter(poster => poster.week != week)
+  prove has_one_a_week(rest)
+  if promise is some(new) {
+    prove rest.count(poster => poster.week == new.week) == 0
+    prove every due: Int {
+      (rest + [new]).count(poster => poster.week == due)
+        == rest.count(poster => poster.week == due) + Int(new.week == due)
+    }
+  }
+}
+
+proof fn one_a_week_without(posters: [Poster], exposed: [Pair]) {
+  require has_one_a_week(posters)
+  claim has_one_a_week(posters.filter(poster => not exposed.has(poster.pair)))
 }
