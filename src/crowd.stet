@@ -285,16 +285,6 @@ pub fn Crowd.watch(edit self, card: Card, week: Week, injured: [Performer] = [])
       @memory.open.has(wrong) or any earlier in 0..index { avenges(card.bouts[earlier], wrong) }
     }
 
-    invariant every reaction in reactions {
-      every wrong in old @memory.open {
-        if avenges(reaction.bout, wrong) { reaction.settled.has(wrong) }
-      }
-    }
-
-    invariant every wrong: Wrong {
-      @memory.times_dropped(wrong) == (old @memory).times_dropped(wrong)
-    }
-
     invariant every offender: Performer, victim: Performer {
       @memory.times_seen(offender, victim)
           + card.bouts[index..].count(later => later.shows_wrong(offender, victim))

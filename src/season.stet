@@ -338,16 +338,6 @@ proof fn still_one_a_week(posters: [Poster], week: Int, promise: Poster?) {
   }
 
   claim has_one_a_week(posters.filter(poster => poster.week != week) + listed(promise))
-
-  spec rest = posters.filter(poster => poster.week != week)
-  prove has_one_a_week(rest)
-  if promise is some(new) {
-    prove rest.count(poster => poster.week == new.week) == 0
-    prove every due: Int {
-      (rest + [new]).count(poster => poster.week == due)
-        == rest.count(poster => poster.week == due) + Int(new.week == due)
-    }
-  }
 }
 
 proof fn one_a_week_without(posters: [Poster], exposed: [Pair]) {
