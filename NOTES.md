@@ -2,8 +2,9 @@
 
 ## Open questions
 SPEC.md is a short brief. These are the readings that I chose.
-- **Is an injury a backstage secret?** Not once it keeps someone from a promised match. The crowd is told that night, which is why it accepts a stand-in or goes easier on a broken promise. It's told of no other injury.
-- **What does the list show when one pair has two posters?** What each would draw by itself, and the later one says that the earlier may use those wrongs first. The alternative is to suppose that the earlier is kept, and show only what's left. The list doesn't allow for an injury either, though the card does.
+- **Can a poster be postponed in the finale?** No, though the ticket doesn't list that refusal. There's no next Sunday, so the poster would never be kept or broken (rule 11).
+- **Can it be postponed to a week that has a poster?** No, though the ticket doesn't list that either. A week has room for one, and only one is judged in a night (rule 11). The alternative is to push the later poster back too.
+- **Can the show that postpones also promise a match for next Sunday?** No, for the same reason. Whichever is typed second is turned down. It can promise any other week.
 - **Does a wrong on tape count as seen?** Yes, from the night that the tape is played, and not before.
 - **Can a prank that has been shown turn up on a new tape?** No, since it would look like one wrong paying twice. The same two people can be caught in another.
 - **What's a revenge match?** One in which the victim beats the offender without cheating. It settles every wrong that the crowd still holds against that offender for that victim.
@@ -21,18 +22,22 @@ SPEC.md is a short brief. These are the readings that I chose.
 8. Only real friends with an open feud can be exposed.
 9. A run-in is by someone outside the match, and is aimed at someone in it.
 10. A wrong sells tickets at most once, and only after the crowd has seen it.
-11. Every poster ends exactly once: kept, broken, or taken down by an exposure.
+11. Every poster ends exactly once: kept, broken, or taken down by an exposure. A postponement only moves it.
 12. The card's head count and money are the bell's.
+13. On the night that it's postponed, a poster draws nobody extra and uses no wrong.
+14. A season without postponements has the figures that it had before there were any.
 
 ## Other rules
-The game's own `rules` page (src/help.stet) gives heat, bonuses, promises, goodwill and what wins or loses regulars. These aren't on it.
-- A card has up to three matches, one run-in for each, one tape and one promise. A second run-in for a match, or a second tape or promise, replaces the first.
-- The last match is the main event. The tape opens the show, and goes back on the shelf if every match is cut. The promise is dropped then too.
+The game's own `rules` page (src/help.stet) gives heat, bonuses, promises, postponements, goodwill and what wins or loses regulars. These aren't on it.
+- A card has up to three matches, one run-in for each, one tape, one promise and one postponement. A second run-in for a match, or a second tape or promise, replaces the first.
+- The last match is the main event. The tape opens the show, and goes back on the shelf if every match is cut. The promise and the postponement are dropped then too.
 - A tape can be avenged on the night that it's played, for very little, and the card counts it in that match's heat.
-- A poster goes up at the bell, even if one of its two is hurt in that show. Its $40 is paid even if an exposure takes it down that night.
+- A poster goes up at the bell, even if one of its two is hurt in that show. Its $40 is paid even if an exposure takes it down that night. So are a postponement's $40 and its two regulars.
+- The crowd is told of an injury only on the night that it keeps someone from a promised match. It's told of none on a night when the poster is postponed.
+- The `posters` list shows what each would draw by itself, with no allowance for an injury. If a pair has two, the later one says that the earlier may use those wrongs first. A postponed poster stays under tonight's week until the bell.
 - A poster is kept or broken before that night's exposures, so an exposure doesn't excuse a promise that was just broken.
 - A stand-in draws half of the extra people after the limit of 60, so at most 30. A wrong or a save in that night's show doesn't change who may stand in.
-- The card and the show give the regulars that a broken promise really costs, which is fewer near the last 20.
+- The card and the show give the regulars that a broken promise or a postponement really costs, which is fewer near the last 20.
 - A ticket is $5. Each star of a wrestler's fame (1 to 9) sells two, or four in the main event.
 - Rent is $200 even for a skipped week, each wrestler gets $30 and a run-in $20. The fund may go into debt, and the season goes on.
 - There are 60 regulars at first, and never fewer than 20. Each Sunday, even a dark one, a seventh of them drift off. A match wins 2, and 1 more for every 4 points of heat that it settles, but a rematch loses 2. One or two surprises win 2 each, and more than that lose 3 in all. A forgotten wrong loses 2.
