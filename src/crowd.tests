@@ -167,7 +167,7 @@ test "the bonus is rounded down once, and not for each head" {
 test "a stand-in is judged as the doors open, before a tape ends the alliance" {
   var crowd = Crowd.new(), card = Card.new()
   _ = crowd.see(1, [sal_saves_dot])
-  crowd.posters.push(Poster { pair: Pair.of(:dot, :pip), week: 2, announced: 1 })
+  crowd.posters.push(Poster { pair: Pair.of(:dot, :pip), week: 2, notice: 1 })
   card.add(sal_beats_pip)
   card.play_tape(Tape { offender: :sal, victim: :dot, prank: :cape })
   expect crowd.watch(card, 2, [:dot]).outcome?.verdict == :stand_in(:sal)
@@ -175,9 +175,9 @@ test "a stand-in is judged as the doors open, before a tape ends the alliance" {
 }
 
 test "an exposure takes down all of that pair's posters, and no others" {
-  friends = Poster { pair: Pair.of(:dot, :rex), week: 3, announced: 1 }
-  others = Poster { pair: Pair.of(:dot, :sal), week: 4, announced: 2 }
-  again = Poster { ..friends, week: 5, announced: 3 }
+  friends = Poster { pair: Pair.of(:dot, :rex), week: 3, notice: 2 }
+  others = Poster { pair: Pair.of(:dot, :sal), week: 4, notice: 2 }
+  again = Poster { ..friends, week: 5 }
   var crowd = Crowd { ..Crowd.new(), posters: [friends, others, again] }
   expect crowd.learn_of_friendships([friends.pair]) == [friends, again]
   expect crowd.posters == [others] and crowd.regulars == 52

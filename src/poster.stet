@@ -8,7 +8,8 @@ const max_draw = 60       // in people
 const fans_lost_per_broken_promise = 10
 const fans_lost_with_an_excuse = 4
 
-pub data Poster { pair: Pair, week: Week, announced: Week } where announced < week
+// `notice` is how many weeks ahead it was first announced.
+pub data Poster { pair: Pair, week: Week, notice: Int } where 1 <= notice < week
 
 pub spec fn has_one_a_week(posters: [Poster]) -> Bool {
   opaque
@@ -17,7 +18,7 @@ pub spec fn has_one_a_week(posters: [Poster]) -> Bool {
 
 // The extra people who'd come on the poster's night, on the strength of these wrongs.
 pub fn Poster.draw(self, wrongs: [Wrong]) -> Int {
-  min(total_heat(wrongs, @week) * (@week - @announced) / 4, max_draw)
+  min(total_heat(wrongs, @week) * @notice / 4, max_draw)
 }
 
 pub type Verdict = kept | stand_in(Performer) | broken
@@ -36,7 +37,7 @@ pub data Outcome {
 pub spec fn Outcome.due_extra(self) -> Int {
   opaque
   heat = @sold.sum(wrong => wrong.due_heat(@poster.week))
-  full = min(heat * (@poster.week - @poster.announced) / 4, 60)
+  full = min(heat * @poster.notice / 4, 60)
   match @verdict {
     :kept => full
     :stand_in(_) => full / 2

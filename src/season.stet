@@ -48,11 +48,11 @@ pub type Season {
   // Only a tape that's still on the shelf can be played.
   claim if @card.tape is some(tape) { @backstage.tapes.has(tape) }
   // No poster outlasts its week or the season, and no week has two.
-  claim every poster in @crowd.posters { poster.announced < @week <= poster.week <= 12 }
+  claim every poster in @crowd.posters { poster.week - poster.notice < @week <= poster.week <= 12 }
   claim has_one_a_week(@crowd.posters)
   claim every poster in @crowd.posters { poster.pair.first != poster.pair.second }
   claim if @card.promise is some(promise) {
-    promise.announced == @week
+    promise.notice == promise.week - @week
       and @week < promise.week
       and every poster in @crowd.posters { poster.week != promise.week }
   }
@@ -152,7 +152,7 @@ fn Season.draft_poster(self, pair: Pair, week: Int) -> Poster {
   if @crowd.poster_for(week) is some(other) { fail Mistake.week_taken(other) }
   @backstage.require_fit(pair.first, weeks_ahead: week - @week)
   @backstage.require_fit(pair.second, weeks_ahead: week - @week)
-  Poster { pair, week, announced: @week }
+  Poster { pair, week, notice: week - @week }
 }
 
 // These are the only injuries that the crowd is told of.

@@ -14,7 +14,7 @@ data Grudge {
   has_sold: Bool = false,
 }
 
-data Promise { pair: Pair, week: Int, made: Int }
+data Promise { pair: Pair, week: Int, notice: Int }
 
 data Model {
   friends: List<Pair>,
@@ -98,7 +98,7 @@ fn Model.book(edit self, booking: Booking, week: Int) -> Bool {
     :promise(pair, due) if @allows_promise(pair, due, week) => @promise = Promise {
       pair,
       week: due,
-      made: week,
+      notice: due - week,
     }
     :cut_promise if @promise is not none => @promise = none
     else => return false
@@ -182,7 +182,7 @@ fn Model.sell_tickets(edit self, poster: Promise) -> Int {
     grudge.has_sold = true
   }
 
-  min(heat * (poster.week - poster.made) / 4, 60)
+  min(heat * poster.notice / 4, 60)
 }
 
 // Returns the extra people that tonight's poster draws, and the regulars who'll leave over it.
@@ -251,7 +251,7 @@ fn Model.hear(edit self, report: Report) {
 }
 
 fn Promise.of(poster: Poster) -> Promise {
-  Promise { pair: poster.pair, week: poster.week, made: poster.announced }
+  Promise { pair: poster.pair, week: poster.week, notice: poster.notice }
 }
 
 fn Model.check(self, game: Season) {

@@ -316,7 +316,7 @@ test "a second promise replaces the first, and its poster goes up at the bell fo
   night = game.play("bell")
   expect night.contains("ANNOUNCED: Mona Molar vs. Rex Platinum, in week 3!")
   expect night.contains("Rent and pay   -$300")
-  expect game.season.crowd.posters == [Poster { pair: Pair.of(:rex, :mona), week: 3, announced: 1 }]
+  expect game.season.crowd.posters == [Poster { pair: Pair.of(:rex, :mona), week: 3, notice: 2 }]
   expect game.play("june beats otis; promise dot sal 3")
     == "Week 3 already has a poster: Mona Molar vs. Rex Platinum."
 }
