@@ -2,7 +2,7 @@
 import unicode
 import ./backstage { Backstage, Condition }
 import ./cast { Pair, Performer }
-import ./commentary { extra_people, footage, matchup }
+import ./commentary { extra_people, footage, matchup, regulars }
 import ./crowd { Crowd, Night }
 import ./layout { dollars }
 import ./memory { total_heat }
@@ -110,7 +110,9 @@ fn prospect(night: Night) -> Text {
     :kept => "kept, and draw {extra_people(outcome.extra)}"
     :stand_in(ally) =>
       "kept by a stand-in, {ally.first_name()}, and draw {extra_people(outcome.extra)}"
-    :broken => "BROKEN, and cost {night.walkouts.with_noun("regular", "regulars")}"
+    :broken => "BROKEN, and cost {regulars(night.walkouts)}"
+    :postponed =>
+      "postponed to week {outcome.poster.reprinted().week}, and cost {regulars(night.walkouts)}"
   }
 
   "Tonight's poster: {matchup(outcome.poster.pair)}\n  The promise would be {fate}.\n"

@@ -65,15 +65,21 @@ pub type Mistake =
   | no_show_to_announce
   | week_out_of_reach(this_week: Int)
   | week_taken(Poster)
+  | week_on_card(Poster)
   | no_promise
+  | no_poster_tonight
+  | no_show_to_postpone
+  | no_next_week
+  | no_postponement
 
 // The tape opens the show, and the last bout is the main event.
 pub type Card {
   pub readonly bouts: List<Bout> = [],
   pub readonly tape: Tape? = none,
   pub readonly promise: Poster? = none,  // It goes up at the bell.
+  pub readonly postpones: Bool = false,  // Tonight's poster moves to next Sunday at the bell.
 }
-  claim if @bouts.is_empty() { @tape is none and @promise is none }
+  claim if @bouts.is_empty() { @tape is none and @promise is none and not @postpones }
   claim if @promise is some(poster) { poster.pair.first != poster.pair.second }
   claim @bouts.size <= max_bouts
   claim every bout in @bouts { bout.winner != bout.loser }
@@ -197,6 +203,7 @@ pub fn Card.cut(edit self, number: Int) {
   if @bouts.is_empty() {
     @tape = none
     @promise = none
+    @postpones = false
   }
 }
 
@@ -232,4 +239,14 @@ pub fn Card.announce(edit self, poster: Poster) {
 pub fn Card.cut_promise(edit self) {
   if @promise is none { fail Mistake.no_promise }
   @promise = none
+}
+
+pub fn Card.postpone(edit self) {
+  if @bouts.is_empty() { fail Mistake.no_show_to_postpone }
+  @postpones = true
+}
+
+pub fn Card.cut_postponement(edit self) {
+  if not @postpones { fail Mistake.no_postponement }
+  @postpones = false
 }

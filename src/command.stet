@@ -35,8 +35,10 @@ pub fn parse(line: Str) -> Command {
     ["reveal", word] => :book(:play_tape(parse_number(word)))
     ["promise", one, other, word] =>
       :book(:promise(Pair.of(parse_name(one), parse_name(other)), parse_week(word)))
+    ["postpone"] => :book(:postpone)
     ["cut", "reveal"] => :book(:cut_tape)
     ["cut", "promise"] => :book(:cut_promise)
+    ["cut", "postpone"] => :book(:cut_postponement)
     ["cut", word] => :book(:cut(parse_number(word)))
     ["cut", "run-in", word] => :book(:cut_run_in(parse_number(word)))
     ["main", word] => :book(:main_event(parse_number(word)))

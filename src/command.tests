@@ -13,6 +13,9 @@ expect parse("promise dot hulk 6") fails :unknown_name("hulk")
 expect parse("promise dot sal soon") fails :not_a_week("soon")
 expect parse("promise dot sal") fails :unknown_command
 expect parse("cut promise") == :book(:cut_promise)
+expect parse("Postpone") == :book(:postpone)
+expect parse("postpone 2") fails :unknown_command
+expect parse("cut postpone") == :book(:cut_postponement)
 
 test "an escape code isn't echoed to the terminal" {
   expect not Misread.unknown_name("\u{1b}[2J").message().contains("\u{1b}")

@@ -90,17 +90,23 @@ fn reckoning(outcome: Outcome, walkouts: Int) -> Text {
   match outcome.verdict {
     :kept => "PROMISE KEPT: {names}\n  {draw}\n"
     :stand_in(ally) => "PROMISE KEPT: {names}\n  {absence(outcome.injured)}, so {ally.first_name()} stands in. {draw}\n"
-    :broken => {
-      loss = if walkouts == 0 {
-        "Only the diehards are left, and they'll put up with anything."
-      } else {
-        "It costs you {walkouts.with_noun("regular", "regulars")}."
-      }
-
-      "PROMISE BROKEN: {names}\n  {excuse(outcome.injured)} {loss}\n"
+    :broken => "PROMISE BROKEN: {names}\n  {excuse(outcome.injured)} {loss(walkouts)}\n"
+    :postponed => {
+      week = outcome.poster.reprinted().week
+      "POSTPONED: {names}, to week {week}\n  The crowd is told to come back next Sunday. {loss(walkouts)}\n"
     }
   }
 }
+
+fn loss(walkouts: Int) -> Text {
+  if walkouts == 0 {
+    return "Only the diehards are left, and they'll put up with anything."
+  }
+
+  "It costs you {regulars(walkouts)}."
+}
+
+pub fn regulars(count: Int) -> Text { count.with_noun("regular", "regulars") }
 
 pub fn extra_people(count: Int) -> Text { count.with_noun("extra person", "extra people") }
 

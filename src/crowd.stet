@@ -77,7 +77,7 @@ pub data Night {
   announced: Poster?,
   gone_stale: List<Wrong>,
   outcome: Outcome?,  // of the poster for tonight
-  walkouts: Int = 0,  // the regulars who left over a broken promise
+  walkouts: Int = 0,  // the regulars who left over a broken or postponed promise
 }
 
 pub fn Night.ticket_money(self) -> Int { @attendance * ticket_price }
@@ -102,6 +102,11 @@ pub fn Crowd.poster_for(self, week: Int) -> Poster? {
   @posters.first_where(poster => poster.week == week)
 }
 
+// The poster that this card moves to next Sunday, as it will then read.
+pub fn Crowd.reprint(self, card: Card, week: Int) -> Poster? {
+  if card.postpones { @poster_for(week)?.reprinted() } else { none }
+}
+
 // Whether just one of the pair is out, and this ally of theirs headlines against the other.
 spec fn Crowd.has_stand_in(
   self,
@@ -119,9 +124,11 @@ spec fn Crowd.has_stand_in(
       and card.headlines(pair.first, ally, week))
 }
 
-// A promise is kept by the match on its poster or by a stand-in, and anything else breaks it.
+// Unless the card postpones it, a promise is kept by the match on its poster or by a stand-in, and
+// anything else breaks it.
 pub spec fn Crowd.is_fair_verdict(self, outcome: Outcome, card: Card) -> Bool {
   opaque
+  if card.postpones { return outcome.verdict is :postponed }
   pair = outcome.poster.pair
   week = outcome.poster.week
   is_kept = card.headlines(pair.first, pair.second, week)
@@ -130,15 +137,16 @@ pub spec fn Crowd.is_fair_verdict(self, outcome: Outcome, card: Card) -> Bool {
     :stand_in(ally) => not is_kept and @has_stand_in(ally, pair, card, week, outcome.injured)
     :broken => not is_kept
       and every ally: Performer { not @has_stand_in(ally, pair, card, week, outcome.injured) }
+    :postponed => false
   }
 }
 
 // A kept promise uses each open wrong between its two that hasn't sold tickets, and no other. A
-// broken one uses none.
+// broken or postponed one uses none.
 pub spec fn Crowd.is_fair_sale(self, outcome: Outcome) -> Bool {
   opaque
   every wrong: Wrong {
-    is_used = outcome.verdict is not :broken
+    is_used = outcome.verdict is :kept | :stand_in(_)
       and Pair.of(wrong.offender, wrong.victim) == outcome.poster.pair
       and not @memory.sold.has(wrong)
     outcome.sold.count_of(wrong) == if is_used { @memory.open.count_of(wrong) } else { 0 }
@@ -251,6 +259,7 @@ pub fn Crowd.watch(edit self, card: Card, week: Week, injured: [Performer] = [])
   claim result.announced == card.promise
   claim @posters == (old @posters).filter(poster => poster.week != week) + listed(card.promise)
 
+  reprint = @reprint(card, week)
   outcome = @open_doors(card, week, injured)
   attendance = @turnout(card) + (outcome?.extra else 0)
   screening = card.tape.map(tape => Screening {
@@ -304,6 +313,7 @@ pub fn Crowd.watch(edit self, card: Card, week: Week, injured: [Performer] = [])
     reactions.push(@watch_bout(bout, Stage { week, attendance, has_top_billing }))
   }
 
+  if reprint is some(poster) { @posters.push(poster) }
   if card.promise is some(poster) { @posters.push(poster) }
   var night = Night {
     week,
@@ -374,7 +384,7 @@ fn Crowd.open_doors(edit self, card: Card, week: Week, injured: [Performer]) -> 
   poster = try @poster_for(week)
   @posters.retain(each => each.week != week)
   verdict = @judge(poster.pair, card, week, injured)
-  sold = if verdict is :broken { [] } else { @memory.sell(poster.pair) }
+  sold = if verdict is :broken | :postponed { [] } else { @memory.sell(poster.pair) }
   extra = if verdict is :stand_in(_) { poster.draw(sold) / 2 } else { poster.draw(sold) }
   Outcome { poster, verdict, injured, sold, extra }
 }
@@ -383,6 +393,7 @@ fn Crowd.open_doors(edit self, card: Card, week: Week, injured: [Performer]) -> 
 fn Crowd.judge(self, pair: Pair, card: Card, week: Week, injured: [Performer]) -> Verdict {
   require injured.all(who => who == pair.first or who == pair.second)
 
+  if card.postpones { return :postponed }
   if card.top_opponent(pair.first, week) == pair.second { return :kept }
   [absent] = injured else return :broken
   present = if absent == pair.first { pair.second } else { pair.first }

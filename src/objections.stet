@@ -23,7 +23,12 @@ pub fn mistake(reason: Mistake) -> Text {
     :no_show_to_announce => "There's no show to announce it at. Book a match first."
     :week_out_of_reach(this_week) => "A promise is for 1 to {max_notice} weeks ahead, within the season. {weeks_in_reach(this_week)}"
     :week_taken(poster) => "Week {poster.week} already has a poster: {matchup(poster.pair)}."
+    :week_on_card(poster) => "This card already gives week {poster.week} to {matchup(poster.pair)}."
     :no_promise => "There's no promise on the card."
+    :no_poster_tonight => "There's no poster for tonight."
+    :no_show_to_postpone => "There's no show to tell the crowd at. Book a match first."
+    :no_next_week => "It's the finale, so there's no next Sunday."
+    :no_postponement => "There's no postponement on the card."
   }
 }
 

@@ -7,6 +7,7 @@ pub const max_notice = 4  // in weeks
 const max_draw = 60       // in people
 const fans_lost_per_broken_promise = 10
 const fans_lost_with_an_excuse = 4
+const fans_lost_per_postponement = 2
 
 // `notice` is how many weeks ahead it was first announced.
 pub data Poster { pair: Pair, week: Week, notice: Int } where 1 <= notice < week
@@ -21,7 +22,14 @@ pub fn Poster.draw(self, wrongs: [Wrong]) -> Int {
   min(total_heat(wrongs, @week) * @notice / 4, max_draw)
 }
 
-pub type Verdict = kept | stand_in(Performer) | broken
+// The same poster, for the Sunday after.
+pub fn Poster.reprinted(self) -> Poster {
+  claim result.pair == @pair and result.week == @week + 1 and result.notice == @notice
+
+  Poster { ..self, week: @week + 1 }
+}
+
+pub type Verdict = kept | stand_in(Performer) | broken | postponed
 
 // What came of a poster on its night.
 pub data Outcome {
@@ -41,16 +49,21 @@ pub spec fn Outcome.due_extra(self) -> Int {
   match @verdict {
     :kept => full
     :stand_in(_) => full / 2
-    :broken => 0
+    :broken | :postponed => 0
   }
 }
 
 pub spec fn Outcome.due_penalty(self) -> Int {
-  if @verdict is not :broken { 0 } else if @injured.size > 0 { 4 } else { 10 }
+  match @verdict {
+    :kept | :stand_in(_) => 0
+    :broken => if @injured.size > 0 { 4 } else { 10 }
+    :postponed => 2
+  }
 }
 
 // The regulars that it drives off, unless too few are left.
 pub fn Outcome.penalty(self) -> Int {
+  if @verdict is :postponed { return fans_lost_per_postponement }
   if @verdict is not :broken { return 0 }
   if @injured.is_empty() { fans_lost_per_broken_promise } else { fans_lost_with_an_excuse }
 }

@@ -1,6 +1,6 @@
 // One game. Every change to it goes through the methods here.
 import ./backstage { Aftermath, Backstage }
-import ./calendar { Week, last_week }
+import ./calendar { Week, is_finale, last_week }
 import ./card { Bout, Card, Mistake, RunIn, listed }
 import ./cast { Pair, Performer }
 import ./crowd { Crowd, Night }
@@ -11,7 +11,7 @@ pub const roof_price = 6000
 const rent = 200
 const match_fee = 30  // for each wrestler
 const run_in_fee = 20
-const poster_fee = 40
+const poster_fee = 40  // to print one, or to reprint it
 
 // A change to Sunday's card.
 pub type Booking =
@@ -24,6 +24,8 @@ pub type Booking =
   | cut_tape
   | promise(pair: Pair, week: Int)
   | cut_promise
+  | postpone
+  | cut_postponement
 
 pub type Season {
   pub readonly week: Int = 1,
@@ -137,6 +139,11 @@ pub fn Season.book(edit self, booking: Booking) {
     :cut_tape => draft.cut_tape()
     :promise(pair, week) => draft.announce(@draft_poster(pair, week))
     :cut_promise => draft.cut_promise()
+    :postpone => {
+      @check_postponement()
+      draft.postpone()
+    }
+    :cut_postponement => draft.cut_postponement()
   }
 
   for bout in draft.bouts { @backstage.require_consent(bout, @crowd) }
@@ -150,21 +157,35 @@ fn Season.draft_poster(self, pair: Pair, week: Int) -> Poster {
   }
 
   if @crowd.poster_for(week) is some(other) { fail Mistake.week_taken(other) }
+  if @crowd.reprint(@card, @week) is some(moved) and moved.week == week {
+    fail Mistake.week_on_card(moved)
+  }
+
   @backstage.require_fit(pair.first, weeks_ahead: week - @week)
   @backstage.require_fit(pair.second, weeks_ahead: week - @week)
   Poster { pair, week, notice: week - @week }
 }
 
-// These are the only injuries that the crowd is told of.
+// Tonight's poster can only move to a Sunday that's in the season, and that no other poster has.
+fn Season.check_postponement(self) {
+  if @crowd.poster_for(@week) is none { fail Mistake.no_poster_tonight }
+  if is_finale(@week) { fail Mistake.no_next_week }
+  if @crowd.poster_for(@week + 1) is some(other) { fail Mistake.week_taken(other) }
+  if @card.promise is some(other) and other.week == @week + 1 { fail Mistake.week_on_card(other) }
+}
+
+// These are the only injuries that the crowd is told of. A postponement needs no excuse.
 fn Season.injured_on_poster(self) -> List<Performer> {
   claim every who: Performer {
     result.count_of(who) == Int(
       @backstage.condition(who).sundays_out > 0
+        and not @card.postpones
         and @crowd.poster_for(@week) is some(poster)
         and (who == poster.pair.first or who == poster.pair.second)
     )
   }
 
+  if @card.postpones { return [] }
   poster = @crowd.poster_for(@week) else return []
   [poster.pair.first, poster.pair.second].filter(who => @backstage.condition(who).sundays_out > 0)
 }
@@ -301,7 +322,7 @@ pub fn Season.ring_bell(edit self) -> Report {
 }
 
 fn costs_of(card: Card) -> Int {
-  printing = if card.promise is none { 0 } else { poster_fee }
+  printing = poster_fee * (Int(card.promise is not none) + Int(card.postpones))
   rent + 2 * match_fee * card.bouts.size + run_in_fee * card.run_in_count() + printing
 }
 
