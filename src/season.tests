@@ -22,6 +22,7 @@ data Model {
   bouts: List<Bout> = [],
   tape: Tape? = none,
   promise: Promise? = none,
+  postpones: Bool = false,
   posters: List<Promise> = [],
   goodwill: Map<Performer, Int> = Map.of(Performer.all, who => (who, who.humility)),
   fame: Map<Performer, Int> = Map.of(Performer.all, who => (who, who.first_fame)),
@@ -67,7 +68,17 @@ fn Model.allows_promise(self, pair: Pair, due: Int, week: Int) -> Bool {
     and [1, 2, 3, 4].has(due - week)
     and due <= 12
     and @posters.all(poster => poster.week != due)
+    and not (@postpones and due == week + 1)
     and [pair.first, pair.second].all(who => @back_in_week[who] <= due)
+}
+
+fn Model.allows_postponement(self, week: Int) -> Bool {
+  weeks = @posters.map(poster => poster.week)
+  not @bouts.is_empty()
+    and weeks.has(week)
+    and week < 12
+    and not weeks.has(week + 1)
+    and @promise?.week != week + 1
 }
 
 fn Model.interrupt(edit self, run_in: RunIn) -> Bool {
@@ -101,12 +112,15 @@ fn Model.book(edit self, booking: Booking, week: Int) -> Bool {
       notice: due - week,
     }
     :cut_promise if @promise is not none => @promise = none
+    :postpone if @allows_postponement(week) => @postpones = true
+    :cut_postponement if @postpones => @postpones = false
     else => return false
   }
 
   if @bouts.is_empty() {
     @tape = none
     @promise = none
+    @postpones = false
   }
 
   true
@@ -189,6 +203,11 @@ fn Model.sell_tickets(edit self, poster: Promise) -> Int {
 fn Model.open_doors(edit self, week: Int) -> (Int, Int) {
   poster = @posters.first_where(each => each.week == week) else return (0, 0)
   @posters = @posters.filter(each => each != poster)
+  if replace(edit @postpones, false) {
+    @posters.push(Promise { ..poster, week: week + 1 })
+    return (0, 2)
+  }
+
   billed = if week == 12 { @bouts[..] } else { @bouts.last_items(1) }
   meetings = billed.map(bout => Pair.of(bout.winner, bout.loser))
   if meetings.has(poster.pair) { return (@sell_tickets(poster), 0) }
@@ -280,6 +299,7 @@ fn book_in_both(edit game: Season, edit model: Model, booking: Booking) {
   expect game.accepts(booking) == model.book(booking, game.week)
   expect game.card.bouts == model.bouts and game.card.tape == model.tape
   expect game.card.promise.map(poster => Promise.of(poster)) == model.promise
+  expect game.card.postpones == model.postpones
 }
 
 // The promise is often between two with a history, and sometimes for a week that's out of reach.
@@ -318,6 +338,8 @@ fn book_at_random(edit game: Season, edit model: Model, edit rng: random.Rng) {
       :cut_run_in(number),
       :cut_tape,
       :cut_promise,
+      :postpone,
+      :cut_postponement,
     ]
 
     book_in_both(edit game, edit model, :bout(bout))
@@ -360,7 +382,8 @@ fn play_beside_model(seed: Int) -> List<Night> {
     expect report.night.reactions.map(reaction => reaction.bonus) == bonuses
     pay = before.card.bouts.sum(bout => if bout.run_in is none { 60 } else { 80 })
     printing = if before.card.promise is none { 0 } else { 40 }
-    expect game.fund == before.fund + 5 * heads + bonuses.sum() - 200 - pay - printing
+    reprinting = if before.card.postpones { 40 } else { 0 }
+    expect game.fund == before.fund + 5 * heads + bonuses.sum() - 200 - pay - printing - reprinting
     model.hear(report)
     model.check(game)
     nights.push(report.night)
@@ -379,7 +402,7 @@ test "the random seasons have plenty of revenge in them" {
   expect seasons.count(nights => nights.any(night => night.bonus() > 0)) >= 45
 }
 
-test "the random seasons have promises that end in each way" {
+test "the random seasons have promises that are postponed, and that end in each way" {
   nights = List.filled_by(300, seed => play_beside_model(seed)).flat_map(each => each)
   outcomes = nights.filter_map(night => night.outcome)
   expect outcomes.count(each => each.verdict is :kept and each.extra > 0) >= 50
@@ -387,6 +410,8 @@ test "the random seasons have promises that end in each way" {
   for out in 0..=2 {
     expect outcomes.count(each => each.verdict is :broken and each.injured.size == out) >= 3
   }
+
+  expect outcomes.count(each => each.verdict is :postponed) >= 50
 }
 
 // Plays the newest tape every week, and returns the tapes that were played.

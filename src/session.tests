@@ -232,6 +232,7 @@ fn Session.book_at_random(edit self, edit rng: random.Rng) {
     "main {number}",
     "cut {number}",
     "promise {winner.name} {loser.name} {@season.week + number}",
+    "postpone",
   ]
 
   _ = @play("{winner.name} {finish} {loser.name}; {changes[rng.below(changes.size)]}")
@@ -580,8 +581,9 @@ test "each poster that's announced is seen to end once, as the card foretold" (s
     expect board.contains("Announce:") == show.contains("ANNOUNCED")
     expect board.contains("would be kept") == show.contains("PROMISE KEPT")
     expect board.contains("would be BROKEN") == show.contains("PROMISE BROKEN")
+    expect board.contains("would be postponed") == show.contains("POSTPONED")
     outcome = night.outcome else continue
-    if outcome.verdict is :broken {
+    if outcome.verdict is :broken | :postponed {
       expect board.contains("cost {night.walkouts} regular")
     } else {
       expect board.contains("draw {outcome.extra} extra")
