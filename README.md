@@ -34,12 +34,22 @@ The last show includes:
 
 - **To keep it,** have the two meet in that week's main event, or in any match of the finale. That draws extra people: the heat of the open wrongs between them as the doors open, times the weeks of notice, divided by four, and at most 60. Each wrong sells tickets only once, though it can still be avenged.
 - **If just one of them is injured,** that one's ally in the ring can stand in, for half of the extra people.
+- **To put it off** for a week, type `postpone` on its night, as below.
 - **Anything else breaks it,** even a dark hall. That costs ten regulars, or four if either was injured, down to the last 20.
 - **An exposure** takes down that pair's posters, at no further cost.
 
 `posters` and each week's heading list what's been promised. The card says what would come of tonight's poster, and ends with the head count and the sum for the roof.
 
 In the example above, add `promise dot sal 6` after `sal attacks dot`. The last show then draws 135 people instead of 75, and the hat comes back with $607.
+
+## Postponing a match
+`postpone` moves tonight's poster to next Sunday, at the bell. It needs a match on the card, and `cut postpone` drops it. Reprinting costs $40, and two regulars leave, down to the last 20. It's no surprise, and injuries make no difference.
+
+Tonight the promise is neither kept nor broken, even if the two meet, so it draws nobody extra and uses no wrong. After that it's an ordinary poster for its new week. It goes by that night's heat and the weeks of notice that it had, and can be postponed again at the same price.
+
+Next Sunday has to be free, so `postpone` is turned down in the finale, or if that week has another poster or this card's promise. The same show can still promise a match for a later week.
+
+With the promise above, type `vic beats pip`, `postpone` and `bell` in week 6. The betrayal has cooled by week 7, when the poster draws 40 extra people instead of 60.
 
 ## What's proved
 These hold for every season and every booking. They're about the game's state and the figures in its reports, and stop short of reading commands and printing text.

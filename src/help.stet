@@ -23,11 +23,13 @@ pub const commands = """
     sal saves dot       a run-in: Sal comes to help, and they become allies
     reveal 1            open the show by playing secret tape 1
     promise dot sal 6   announce that Dot will meet Sal in week 6
+    postpone            put off tonight's poster until next Sunday
     main 1              make match 1 the main event
     cut 1               take match 1 off the card
     cut run-in 1        keep match 1, but drop its run-in
     cut reveal          keep the tape a secret after all
     cut promise         drop tonight's announcement
+    cut postpone        leave tonight's poster for tonight after all
   Run the week
     bell                put on the show
     skip                leave the hall dark this Sunday
@@ -68,6 +70,8 @@ pub fn rules() -> Text {
     A KEPT PROMISE draws extra people that night: the heat between the two as the doors open, times the weeks of notice, divided by 4, and at most 60. Wrongs in either direction count, but that night's tape is too late. Each wrong sells tickets once, even above the 60, though it can still be avenged.
 
     A STAND-IN keeps the promise if just one of the two is injured, and the other meets that one's ally in the ring, with the same billing. That draws half as many, and uses the same wrongs. Stand-ins settle only their own scores.
+
+    A POSTPONEMENT moves tonight's poster to next Sunday, for $40 and 2 regulars, down to the last 20. It needs a match on the card, and a next Sunday that no other poster or promise has. It's no surprise, and injuries make no difference. Tonight the promise is neither kept nor broken, draws nobody and uses no wrong, even if the two meet. Next Sunday it goes by that night's heat and the notice that it had, and can be postponed again.
 
     A BROKEN PROMISE is anything else, even a dark hall. It uses no wrong, and costs 10 regulars, or 4 if either of the two is injured, down to the last 20. Settling the feud early doesn't release you.
 

@@ -120,8 +120,12 @@ test "the suggested first steps work in every season" (seed: Int) { try_first_st
 test "the first steps avoid Sal when Sal is Dot's friend" { try_first_steps(3866662) }
 
 expect last_answer("rules").contains("betrayal  do any of those to an ally  4 weeks     60")
-expect last_answer("rules").contains(each("KEPT PROMISE", "STAND-IN", "BROKEN PROMISE"))
+
+expect last_answer("rules")
+  .contains(each("KEPT PROMISE", "STAND-IN", "POSTPONEMENT", "BROKEN PROMISE"))
+
 expect last_answer("help").contains(each("promise dot sal 6", "cut promise", "posters"))
+expect last_answer("help").contains(each("  postpone ", "cut postpone"))
 
 test "an injury is announced, listed for the week and kept off the card" {
   var game = Session.new(1)

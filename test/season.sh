@@ -30,6 +30,15 @@ grep -qF 'Week 6: Dot Postal vs. Sal Salami, 60 extra people' out
 grep -qF 'Expect 135 people, and $1,022 for the roof.' out
 grep -qF 'For the roof   $1,022' out
 
+# A promise is put off for a week, and then kept.
+tr ';' '\n' <<'END' | "$PROGRAM" --seed 1 >> out
+rex beats dot; sal saves dot; bell; dot beats pip; sal attacks dot; promise dot sal 6; bell
+sal beats vic; bell; sal beats otis; bell; mona beats june; bell
+vic beats pip; postpone; bell; dot beats sal; bell
+END
+grep -qF 'POSTPONED: Dot Postal vs. Sal Salami, to week 7' out
+grep -qF 'The poster brought in 40 extra people.' out
+
 # Every line of those seasons and of the help pages fits an 80-column terminal.
 printf 'help\nrules\n' | "$PROGRAM" >> out
 test -z "$(awk 'length > 79' out)"
