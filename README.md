@@ -62,20 +62,26 @@ These hold for every season and every booking. They're about the game's state an
 - Each wrong that's shown is remembered just once, and goes on the crowd's list unless it's avenged that night.
 - If one of two who began the night as allies wrongs the other, the crowd remembers a betrayal between them. Beyond that, a wrong's kind is only tested.
 - A wrong that's on the list stays there until it goes stale, its feud is exposed, or the victim's honest win settles it.
-- The fund changes by $5 a head and the bonuses, less $200 in rent, $60 a match, $20 a run-in and $40 a poster. A dark hall sells no tickets, and any show draws more than the regulars. The exact head count is only tested.
+- The fund changes by $5 a head and the bonuses, less $200 in rent, $60 a match, $20 a run-in and $40 a poster or a reprint. A dark hall sells no tickets, and any show draws more than the regulars. The exact head count is only tested.
 
 **Promises**
-- A promise is accepted just when the card has a match, it names two people, its week is one to four ahead, in the season and without a poster, and both will be fit by then.
-- It's kept just when the two meet with top billing, or when only one is injured and that one's ally, as the doors open, meets the other with top billing. Otherwise it's broken.
+- A promise is accepted just when the card has a match, it names two people, its week is one to four ahead, in the season and without a poster, even one that this card postpones to it, and both will be fit by then.
+- Unless it's postponed, it's kept just when the two meet with top billing, or when only one is injured and that one's ally, as the doors open, meets the other with top billing. Otherwise it's broken.
 - A kept promise uses all of the pair's wrongs that are open as the doors open and have sold no tickets, and a broken one uses none. It adds just the extra people given above to the usual head count.
 - No wrong sells tickets twice, or before the crowd has seen it.
 - A broken promise costs just the regulars given above, after the night's usual change. That the announcement is no surprise is only tested.
-- Every poster ends exactly once. It's kept or broken in its own week, or taken down because its pair was exposed. None outlasts its week, the season or its pair's exposure.
+- Every poster ends exactly once, however often it's postponed. It's kept or broken in its own week, or taken down because its pair was exposed. No week has two. None outlasts its week, the season or its pair's exposure.
 - The forecast that the card is printed from has the same head count, verdict and sum for the roof as the bell. The figures on the `posters` list are only tested.
+
+**Postponements**
+- One is accepted just when the card has a match, there's a poster for tonight, and next Sunday is in the season with no poster or promise. It stays on the card until it's cut, or every match is.
+- That night the promise is neither kept nor broken, whatever the matches are. Its poster draws nobody extra and uses no wrong.
+- The poster is then up for next Sunday, with the same pair and notice, unless that pair was exposed.
+- It costs two regulars after the night's usual change, down to the last 20. That it's no surprise is only tested.
 
 **Secrets**
 - Every season starts with the same crowd, whatever its secrets are.
-- The night's matches, the crowd's reactions and the gate depend only on the card, the week, what the crowd already knew and whether either of the two on tonight's poster is injured. The crowd that goes home depends only on those, and on which pairs were exposed.
+- The night's matches, the crowd's reactions and the gate depend only on the card, the week, what the crowd already knew and whether either of the two on tonight's poster is injured. If that poster is postponed, no injury has any part. The crowd that goes home depends only on those, and on which pairs were exposed.
 - Only real friends whose feud is open after the show are exposed. Each pair costs eight regulars, down to the last 20, loses its posters, loses its feud unpaid and counts as allies. Nothing else about the crowd changes.
 - Which of those pairs are spotted is luck. That the tapes on the shelf don't tilt it is only tested.
 
@@ -87,9 +93,9 @@ These hold for every season and every booking. They're about the game's state an
 - A booking that's turned down changes nothing.
 
 ## What's only tested
-Random seasons are compared with a plain model, week by week. It keeps its own card and shelf, so it checks run-ins, cuts, moves, reveals and promises. It also works out posters, attendance, costs, regulars, fame, alliances, goodwill and the list of wrongs. It's told only the luck: who's friends, who's hurt, who's spotted and what's caught on tape.
+Random seasons are compared with a plain model, week by week. It keeps its own card and shelf, so it checks run-ins, cuts, moves, reveals, promises and postponements. It also works out posters, attendance, costs, regulars, fame, alliances, goodwill and the list of wrongs. It's told only the luck: who's friends, who's hurt, who's spotted and what's caught on tape.
 
-The chances of an injury, an exposure and a new tape are tested by counting many draws. Random seasons check that the printed card gives the heat that each match then settles, and the head count, money and verdict that the bell then gives. They check that payoffs, injuries, exposures, money and the end of each poster are printed. Random feuds check when one is called ripe. Reading commands and the rest of the text are tested by examples. Three scripted promoters check that patience wins the game, and haste doesn't.
+The chances of an injury, an exposure and a new tape are tested by counting many draws. Random seasons check that the printed card gives the heat that each match then settles, and the head count, money and verdict that the bell then gives. They check that payoffs, injuries, exposures, money and the postponement or end of each poster are printed. Random feuds check when one is called ripe. Reading commands and the rest of the text are tested by examples. Three scripted promoters check that patience wins the game, and haste doesn't.
 
 The proofs are about calls that return, so that the game never crashes is only tested. Overflow, and the ranges of goodwill, fame and regulars, are checked at run time wherever the compiler couldn't rule a fault out.
 

@@ -104,6 +104,11 @@ pub fn Crowd.poster_for(self, week: Int) -> Poster? {
 
 // The poster that this card moves to next Sunday, as it will then read.
 pub fn Crowd.reprint(self, card: Card, week: Int) -> Poster? {
+  claim (result is not none) == (card.postpones and @poster_for(week) is not none)
+  claim if result is some(moved) and @poster_for(week) is some(poster) {
+    moved.pair == poster.pair and moved.week == week + 1 and moved.notice == poster.notice
+  }
+
   if card.postpones { @poster_for(week)?.reprinted() } else { none }
 }
 
@@ -236,6 +241,7 @@ pub fn Crowd.watch(edit self, card: Card, week: Week, injured: [Performer] = [])
   }
 
   // Tonight's poster is judged by what the crowd knew as the doors opened.
+  claim if result.outcome is some(outcome) { (outcome.verdict is :postponed) == card.postpones }
   claim result.outcome?.poster == (old self).poster_for(week)
   claim if result.outcome is some(outcome) {
     outcome.injured == injured
@@ -250,14 +256,23 @@ pub fn Crowd.watch(edit self, card: Card, week: Week, injured: [Performer] = [])
   claim @memory.sold == old @memory.sold + (result.outcome?.sold else [])
   claim if result.outcome is some(outcome) { (old self).is_honest_draw(outcome) }
 
-  // A broken promise costs regulars after the night's usual change, down to the last 20.
+  // A postponed poster draws nobody extra, and uses no wrong.
+  claim if card.postpones {
+    result.attendance == (old self).turnout(card) and @memory.sold == old @memory.sold
+  }
+
+  // A broken or postponed promise costs regulars after the night's usual change, down to the
+  // last 20.
   spec usual = max(old @regulars + result.excitement() - (old self).expectation(), 20)
   claim @regulars == max(usual - (result.outcome?.due_penalty() else 0), 20)
   claim result.walkouts == usual - @regulars
 
-  // Tonight's poster comes down, the new one goes up, and the others stay.
+  // Tonight's poster comes down, any reprint of it and the new one go up, and the others stay.
   claim result.announced == card.promise
-  claim @posters == (old @posters).filter(poster => poster.week != week) + listed(card.promise)
+  claim @posters
+    == (old @posters).filter(poster => poster.week != week)
+      + listed((old self).reprint(card, week))
+      + listed(card.promise)
 
   reprint = @reprint(card, week)
   outcome = @open_doors(card, week, injured)
@@ -367,8 +382,13 @@ pub fn Crowd.learn_of_friendships(edit self, pairs: [Pair]) -> List<Poster> {
 // Takes down the poster for tonight, if there is one, and holds the card to it.
 fn Crowd.open_doors(edit self, card: Card, week: Week, injured: [Performer]) -> Outcome? {
   claim result?.poster == (old self).poster_for(week)
+  claim if result is some(outcome) { (outcome.verdict is :postponed) == card.postpones }
   claim if result is some(outcome) { (old self).is_honest_draw(outcome) }
   claim if card.bouts.is_empty() { (result?.extra else 0) == 0 }
+  claim if card.postpones and result is some(outcome) {
+    outcome.extra == 0 and outcome.sold.is_empty()
+  }
+
   claim @memory.sold == old @memory.sold + (result?.sold else [])
   claim @posters == (old @posters).filter(poster => poster.week != week)
   claim @memory.seen == old @memory.seen
@@ -402,7 +422,7 @@ fn Crowd.judge(self, pair: Pair, card: Card, week: Week, injured: [Performer]) -
 }
 
 // Each name on the card brings its own fans, and twice as many for the main event.
-fn Crowd.turnout(self, card: Card) -> Int {
+pub fn Crowd.turnout(self, card: Card) -> Int {
   claim if card.bouts.is_empty() { result == 0 } else { result > @regulars }
 
   if card.bouts.is_empty() { return 0 }

@@ -23,11 +23,7 @@ pub fn Poster.draw(self, wrongs: [Wrong]) -> Int {
 }
 
 // The same poster, for the Sunday after.
-pub fn Poster.reprinted(self) -> Poster {
-  claim result.pair == @pair and result.week == @week + 1 and result.notice == @notice
-
-  Poster { ..self, week: @week + 1 }
-}
+pub fn Poster.reprinted(self) -> Poster { Poster { ..self, week: @week + 1 } }
 
 pub type Verdict = kept | stand_in(Performer) | broken | postponed
 

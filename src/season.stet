@@ -58,6 +58,13 @@ pub type Season {
       and @week < promise.week
       and every poster in @crowd.posters { poster.week != promise.week }
   }
+  // A postponement has a poster to move, and a free Sunday to move it to.
+  claim if @card.postpones {
+    @week < 12
+      and @crowd.poster_for(@week) is not none
+      and @card.promise?.week != @week + 1
+      and every poster in @crowd.posters { poster.week != @week + 1 }
+  }
 
 // All that came of one Sunday.
 pub data Report {
@@ -102,8 +109,17 @@ spec fn Season.can_promise(self, pair: Pair, week: Int) -> Bool {
     and 1 <= week - @week <= 4
     and week <= 12
     and @crowd.posters.all(poster => poster.week != week)
+    and not (@card.postpones and week == @week + 1)
     and @week + @backstage.condition(pair.first).sundays_out <= week
     and @week + @backstage.condition(pair.second).sundays_out <= week
+}
+
+spec fn Season.can_postpone(self) -> Bool {
+  not @card.bouts.is_empty()
+    and @week < 12
+    and @crowd.posters.any(poster => poster.week == @week)
+    and @crowd.posters.all(poster => poster.week != @week + 1)
+    and @card.promise?.week != @week + 1
 }
 
 pub fn Season.book(edit self, booking: Booking) {
@@ -123,6 +139,17 @@ pub fn Season.book(edit self, booking: Booking) {
   claim if booking is :promise(pair, week) {
     succeeds == (old self).can_promise(pair, week)
       and if succeeds { @card.promise?.pair == pair and @card.promise?.week == week }
+  }
+
+  // A postponement is accepted just when there's a show, a poster for it and a free Sunday next.
+  claim if booking is :postpone {
+    succeeds == (old self).can_postpone() and if succeeds { @card.postpones }
+  }
+
+  // Nothing else puts one on the card. It stays until it's cut, or every match is.
+  claim if booking is not :postpone {
+    @card.postpones
+      == (old @card.postpones and booking is not :cut_postponement and not @card.bouts.is_empty())
   }
 
   var draft = copy @card
@@ -224,15 +251,21 @@ pub fn Season.ring_bell(edit self) -> Report {
     == 200
       + (old @card.bouts).sum(bout => if bout.run_in is none { 60 } else { 80 })
       + (if old @card.promise is none { 0 } else { 40 })
+      + (if old @card.postpones { 40 } else { 0 })
 
   // The head count and the money are just what the card forecast.
   claim result.night == (old self).forecast().night
   claim @fund == old @fund + (old self).forecast().takings
 
-  // Each poster that was up, or goes up tonight, stays up or ends in just one way. It's kept or
-  // broken in its own week, or else taken down because its two were exposed.
+  // Each poster that was up, or goes up tonight, stays up or comes down in just one way. It's kept,
+  // broken or postponed in its own week, or else taken down because its two were exposed. Just when
+  // it's postponed, its reprint goes up in its place.
+  spec reprint = (old @crowd).reprint(old @card, old @week)
+  claim (result.night.outcome?.verdict == :postponed) == old @card.postpones
   claim every poster: Poster {
-    (old @crowd.posters).count_of(poster) + Int(old @card.promise == poster)
+    (old @crowd.posters).count_of(poster)
+        + Int(reprint == poster)
+        + Int(old @card.promise == poster)
       == @crowd.posters.count_of(poster)
         + Int(result.night.outcome?.poster == poster)
         + result.taken_down.count_of(poster)
@@ -245,6 +278,21 @@ pub fn Season.ring_bell(edit self) -> Report {
   // Nobody extra comes but for a wrong that was seen before tonight, and has never sold a ticket.
   claim @crowd.memory.sold == old @crowd.memory.sold + (result.night.outcome?.sold else [])
   claim if result.night.outcome is some(outcome) { (old @crowd).is_honest_draw(outcome) }
+
+  // A postponed match is still promised, for the very next Sunday, unless its two were exposed.
+  claim if old @card.postpones and result.night.outcome is some(outcome) {
+    result.exposed.has(outcome.poster.pair) or any poster in @crowd.posters {
+      poster.pair == outcome.poster.pair
+        and poster.week == @week
+        and poster.notice == outcome.poster.notice
+    }
+  }
+
+  // Its poster sells no ticket tonight, so the hall has just the usual house.
+  claim if old @card.postpones {
+    result.night.attendance == (old @crowd).turnout(old @card)
+      and @crowd.memory.sold == old @crowd.memory.sold
+  }
 
   // Nothing but the show adds to the wrongs that were seen, or to those that were paid for.
   claim every wrong: Wrong {
@@ -303,18 +351,24 @@ pub fn Season.ring_bell(edit self) -> Report {
   // Since no week has two posters, the one that was judged is the only one that came down.
   proof only_one_comes_down(old @crowd, @week)
   prove every poster: Poster {
-    (old @crowd.posters).count_of(poster) + Int(card.promise == poster)
+    (old @crowd.posters).count_of(poster) + Int(reprint == poster) + Int(card.promise == poster)
       == @crowd.posters.count_of(poster) + Int(night.outcome?.poster == poster)
   }
 
-  proof still_one_a_week(old @crowd.posters, @week, card.promise)
+  proof still_one_a_week(old @crowd.posters, @week, reprint, card.promise)
   prove has_one_a_week(@crowd.posters)
+
+  // Every poster that's up now is for two people and a later Sunday, and the reprint is among them.
+  prove every poster in @crowd.posters { poster.week - poster.notice <= @week < poster.week <= 12 }
+  prove every poster in @crowd.posters { poster.pair.first != poster.pair.second }
+  prove if reprint is some(moved) { @crowd.posters.has(moved) }
 
   // The show leaves no stale wrong, and an exposure only takes wrongs off the list.
   prove every wrong in @crowd.memory.open { wrong.due_heat(@week + 1) > 0 }
   exposed = @backstage.spot_friends(@crowd)
   proof one_a_week_without(@crowd.posters, exposed)
   taken_down = @crowd.learn_of_friendships(exposed)
+  prove if reprint is some(moved) { exposed.has(moved.pair) or @crowd.posters.has(moved) }
   report = Report { night, costs: costs_of(card), aftermath, exposed, taken_down }
   @fund += night.gate() - report.costs
   @week += 1
@@ -352,13 +406,19 @@ proof fn only_one_comes_down(crowd: Crowd, week: Int) {
   }
 }
 
-proof fn still_one_a_week(posters: [Poster], week: Int, promise: Poster?) {
+proof fn still_one_a_week(posters: [Poster], week: Int, reprint: Poster?, promise: Poster?) {
   require has_one_a_week(posters)
+  require if reprint is some(moved) {
+    promise?.week != moved.week and every poster in posters { poster.week != moved.week }
+  }
+
   require if promise is some(new) {
     every poster in posters { poster.week != new.week }
   }
 
-  claim has_one_a_week(posters.filter(poster => poster.week != week) + listed(promise))
+  claim has_one_a_week(
+    posters.filter(poster => poster.week != week) + listed(reprint) + listed(promise)
+  )
 }
 
 proof fn one_a_week_without(posters: [Poster], exposed: [Pair]) {
