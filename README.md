@@ -52,43 +52,48 @@ Next Sunday has to be free, so `postpone` is turned down in the finale, or if th
 With the promise above, type `vic beats pip`, `postpone` and `bell` in week 6. The betrayal has cooled by week 7, when the poster draws 40 extra people instead of 60.
 
 ## What's proved
-These hold for every season and every booking. They're about the game's state and the figures in its reports, and stop short of reading commands and printing text.
+The rules below hold for every season and every booking. They rely on these jobs, which are only tested:
+- Reading commands and printing text.
+- Working out the usual head count and the usual change in regulars. What's proved is what a poster adds or takes away on top of those. So it's only tested that a promise or a postponement doesn't count as a surprise.
+- Keeping track of fame, alliances and the goodwill that's earned.
+- Putting the run-in or tape that you chose on the card, cutting or moving the right match, and keeping a promise on the card until the bell.
+
+A match has *top billing* if it's the main event, or any match of the finale. A wrong is *open* while it's on the crowd's list of scores to settle.
 
 **Revenge**
 - A match earns a bonus only when a victim beats the offender without cheating, for a wrong that was acted out or played on tape at a show.
 - No wrong is paid for twice, and no tape is played twice.
-- The bonus is a nickel from each person in the hall for each point of heat in the wrongs that the match settled, rounded down to a dollar, and nothing else adds to it. A squash pays half as much again, and the undercard half, except in the finale.
+- The bonus is a nickel from each person in the hall for each point of heat in the wrongs that the match settled, rounded down to a dollar, and nothing else adds to it. A squash pays half as much again. A match without top billing pays half.
 - A wrong's heat rises every week until it's ripe, and then falls every week until it's gone. Then it's off the crowd's list, and can't be settled.
 - Each wrong that's shown is remembered just once, and goes on the crowd's list unless it's avenged that night.
 - If one of two who began the night as allies wrongs the other, the crowd remembers a betrayal between them. Beyond that, a wrong's kind is only tested.
 - A wrong that's on the list stays there until it goes stale, its feud is exposed, or the victim's honest win settles it.
-- The fund changes by $5 a head and the bonuses, less $200 in rent, $60 a match, $20 a run-in and $40 a poster or a reprint. A dark hall sells no tickets, and any show draws more than the regulars. The exact head count is only tested.
+- The fund changes by $5 a head and the bonuses, less $200 in rent, $60 a match, $20 a run-in and $40 a poster or a reprint. A dark hall sells no tickets, and any show draws more than the regulars.
 
 **Promises**
-- A promise is accepted just when the card has a match, it names two people, its week is one to four ahead, in the season and without a poster, even one that this card postpones to it, and both will be fit by then.
-- Unless it's postponed, it's kept just when the two meet with top billing, or when only one is injured and that one's ally, as the doors open, meets the other with top billing. Otherwise it's broken.
+- A promise is accepted just when the card has a match, and it names two people who'll be fit by its week. That week has to be one to four ahead, in the season, and free. It isn't free if it has a poster, or tonight's is being postponed to it.
+- On its night, unless it's postponed, it's kept when the two meet with top billing. If just one is injured, anyone who's their ally as the doors open can take their place. Anything else breaks it.
 - A kept promise uses all of the pair's wrongs that are open as the doors open and have sold no tickets, and a broken one uses none. It adds just the extra people given above to the usual head count.
 - No wrong sells tickets twice, or before the crowd has seen it.
-- A broken promise costs just the regulars given above, after the night's usual change. That the announcement is no surprise is only tested.
+- A broken promise costs just the regulars given above, after the night's usual change.
 - Every poster ends exactly once, however often it's postponed. It's kept or broken in its own week, or taken down because its pair was exposed. No week has two. None outlasts its week, the season or its pair's exposure.
-- The forecast that the card is printed from has the same head count, verdict and sum for the roof as the bell. The figures on the `posters` list are only tested.
+- The card's forecast is just what the bell brings: the head count, what comes of tonight's poster and the sum for the roof. The figures on the `posters` list are only tested.
 
 **Postponements**
 - One is accepted just when the card has a match, there's a poster for tonight, and next Sunday is in the season with no poster or promise. It stays on the card until it's cut, or every match is.
 - That night the promise is neither kept nor broken, whatever the matches are. Its poster draws nobody extra and uses no wrong.
 - The poster is then up for next Sunday, with the same pair and notice, unless that pair was exposed.
-- It costs two regulars after the night's usual change, down to the last 20. That it's no surprise is only tested.
+- It costs two regulars after the night's usual change, down to the last 20.
 
 **Secrets**
 - Every season starts with the same crowd, whatever its secrets are.
 - The night's matches, the crowd's reactions and the gate depend only on the card, the week, what the crowd already knew and whether either of the two on tonight's poster is injured. If that poster is postponed, no injury has any part. The crowd that goes home depends only on those, and on which pairs were exposed.
-- Only real friends whose feud is open after the show are exposed. Each pair costs eight regulars, down to the last 20, loses its posters, loses its feud unpaid and counts as allies. Nothing else about the crowd changes.
-- Which of those pairs are spotted is luck. That the tapes on the shelf don't tilt it is only tested.
+- Only real friends whose feud is open after the show are exposed. Each pair costs eight regulars, down to the last 20, loses its posters, loses its feud unpaid and counts as allies. Nothing else about the crowd changes. It's only tested that they're spotted by luck, whatever tapes are on the shelf.
 
 **The card**
 - Nobody who's injured wrestles or runs in. A run-in is by someone outside the match, and is aimed at someone in it.
 - Only those who wrestled get hurt, and each injury is in that night's report. It lasts just as long as the report says, which is one to three Sundays.
-- Nobody wrestles twice in a night, or takes a loss that costs more goodwill than they have. That cost is the one on the `rules` page, and it's just what the loser spends. Earning goodwill is only tested.
+- Nobody wrestles twice in a night, or takes a loss that costs more goodwill than they have. That cost is the one on the `rules` page, and it's just what the loser spends.
 - A match is accepted whenever there's room for it, and it's between two people who are free, fit and willing.
 - A booking that's turned down changes nothing.
 
