@@ -736,3 +736,70 @@ test "a postponement costs only the regulars above the last 20, and can reach th
   expect night.contains("Only the diehards are left") and night.contains("Regulars: 20.")
   expect game.play("dot beats sal; june beats otis; bell").contains("PROMISE KEPT")
 }
+
+// It's week 3, and Sal has just betrayed Dot. That's ripe in week 6, and forgotten after week 8.
+const betrayal = "rex beats dot; sal saves dot; bell; dot beats pip; sal attacks dot; bell"
+
+// Plays on to the end of a show, and checks a line of the list that follows it, and of `feuds`.
+fn Session.expect_talk(edit self, lines: Str, talk: Str) {
+  expect @play(lines).contains("\n  {talk}\n")
+  expect @play("feuds").contains("\n  {talk}\n")
+}
+
+test "a feud that has cooled is going stale, even if its hottest wrong was just forgotten" {
+  var game = Session.new(1)
+  game.expect_talk(
+    "{betrayal}; skip; skip; skip; skip; sal cheats dot; bell; skip",
+    "Dot wants Sal: heat 20 this Sunday, and going stale.",
+  )
+  night = game.play("dot beats sal; bell")
+  expect night.contains("58 people find") and night.contains("The hat comes back with $58.")
+  expect night.contains("Regulars: 26.")
+}
+
+test "a feud that's one point cooler isn't ripe again" {
+  var game = Session.new(1)
+  game.expect_talk(
+    "rex cheats dot; bell; skip; rex cheats dot; bell; rex cheats dot; bell",
+    "Dot wants Rex: heat 34 this Sunday, RIPE NOW.",
+  )
+  game.expect_talk("skip", "Dot wants Rex: heat 33 this Sunday, and going stale.")
+}
+
+test "a feud that's just as hot as last Sunday is going stale" {
+  var game = Session.new(1)
+  game.expect_talk(
+    "{betrayal}; skip; sal cheats dot; bell; skip; dot beats vic; sal attacks dot; bell; sal cheats dot; bell",
+    "Dot wants Sal: heat 50 this Sunday, and going stale.",
+  )
+  game.expect_talk("skip", "Dot wants Sal: heat 50 this Sunday, and going stale.")
+}
+
+test "a feud that loses a wrong is still ripe if it's hotter" {
+  var game = Session.new(1)
+  game.expect_talk(
+    "rex cheats dot; bell; skip; dot beats pip; rex attacks dot; bell; skip",
+    "Dot wants Rex: heat 22 this Sunday, building to 30 in week 6.",
+  )
+  game.expect_talk("skip", "Dot wants Rex: heat 30 this Sunday, RIPE NOW.")
+}
+
+test "a wrong that was avenged is no part of last Sunday's heat" {
+  var game = Session.new(1)
+  game.expect_talk(
+    "{betrayal}; skip; skip; skip; dot beats sal; bell; sal cheats dot; bell",
+    "Dot wants Sal: heat 8 this Sunday, building to 20 in week 9.",
+  )
+  game.expect_talk("skip", "Dot wants Sal: heat 20 this Sunday, RIPE NOW.")
+}
+
+test "a forgotten wrong is no part of the feud that goes the other way" {
+  var game = Session.new(1)
+  game.expect_talk(
+    "{betrayal}; skip; skip; skip; skip; dot cheats sal; bell",
+    "Dot wants Sal: heat 20 this Sunday, and it's the last chance.",
+  )
+  expect game.play("feuds").contains("Sal wants Dot: heat 8 this Sunday")
+  game.expect_talk("skip", "Sal wants Dot: heat 20 this Sunday, RIPE NOW.")
+  expect game.play("feuds").count(" wants ") == 1
+}
