@@ -24,17 +24,15 @@ test "a feud that's past its peak isn't ripe, even with a young wrong in it" {
 }
 
 test "a feud is ripe in just the week that it was building to" (deeds: [Offense?; 6]) {
-  var wrongs = List<Wrong>()
+  var remembered = Memory.new()
   for week in 1..last_week - 1 {
     if week <= deeds.size and deeds[week - 1] is some(offense) {
-      wrongs.push(Wrong { ..cheated, offense, week })
+      remembered.witness(Wrong { ..cheated, offense, week })
     }
 
-    wrongs.retain(wrong => wrong.heat(week + 1) > 0)
-    if wrongs.is_empty() { continue }
-    feud = Feud { wrongs }
-    is_due = feud.outlook(week).ends_with("in week {week + 1}.")
-    expect feud.outlook(week + 1).ends_with("RIPE NOW.") == is_due
+    is_due = talk(remembered, week).contains(" in week {week + 1}.")
+    _ = remembered.forget_stale(week + 1)
+    expect talk(remembered, week + 1).contains("RIPE NOW.") == is_due
   }
 }
 

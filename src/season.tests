@@ -4,6 +4,7 @@
 import random
 import ./card { Deed, Finish, Tape }
 import ./cast { Performer }
+import ./feuds
 
 // `heats` has the heat in each week, from the night of the wrong.
 data Grudge {
@@ -41,6 +42,39 @@ fn Model.open_grudges(self, week: Int) -> List<Grudge> {
 
 fn Model.has_feud(self, pair: Pair, week: Int) -> Bool {
   @open_grudges(week).any(grudge => Pair.of(grudge.offender, grudge.victim) == pair)
+}
+
+// Those that were forgotten are still here, with the heat that they had. One that was avenged has
+// none, and one that was exposed is gone.
+fn Model.feud(self, victim: Performer, offender: Performer) -> List<Grudge> {
+  @grudges.filter(grudge => grudge.victim == victim and grudge.offender == offender)
+}
+
+fn heat_of(grudges: [Grudge], week: Int) -> Int { grudges.sum(grudge => grudge.heat(week)) }
+
+fn trend_of(grudges: [Grudge], week: Int) -> Text {
+  heats = List.filled_by(13 - week, ahead => heat_of(grudges, week + ahead))
+  peak = heats.max() else panic("the season isn't over")
+  if heats.find(peak) is some(ahead) and ahead > 0 {
+    return "building to {peak} in week {week + ahead}."
+  }
+
+  if heats[1..].sum() == 0 { return "and it's the last chance." }
+  if heats[0] > heat_of(grudges, week - 1) { "RIPE NOW." } else { "and going stale." }
+}
+
+// A line of the feuds list.
+data Listing { victim: Performer, offender: Performer, heat: Int, trend: Text }
+
+fn Model.feuds_list(self, week: Int) -> List<Listing> {
+  var list = List<Listing>()
+  for Grudge { victim, offender, .. } in @open_grudges(week) {
+    grudges = @feud(victim, offender)
+    heat = heat_of(grudges, week)
+    list.push_unique(Listing { victim, offender, heat, trend: trend_of(grudges, week) })
+  }
+
+  list.sorted_by(listing => -listing.heat)
 }
 
 fn Model.cost(self, bout: Bout) -> Int {
@@ -273,7 +307,26 @@ fn Promise.of(poster: Poster) -> Promise {
   Promise { pair: poster.pair, week: poster.week, notice: poster.notice }
 }
 
+fn performer_called(name: Str) -> Performer {
+  Performer.from_name(name.lower_ascii()) else panic("only performers have feuds")
+}
+
+// Reads the list that the promoter is shown.
+fn printed_feuds(game: Season) -> List<Listing> {
+  feuds.talk(game.crowd.memory, game.week).lines().filter_map(line => {
+    words = line.words().list()
+    [victim, "wants", offender, "heat", heat, "this", "Sunday,", ..] = words else return none
+    Listing {
+      victim: performer_called(victim),
+      offender: performer_called(offender.trim_suffix(":")),
+      heat: heat.to_int() else panic("a heat is a number"),
+      trend: words[7..].join(" "),
+    }
+  })
+}
+
 fn Model.check(self, game: Season) {
+  if not game.is_over() { expect printed_feuds(game) == @feuds_list(game.week) }
   expect game.crowd.posters.map(poster => Promise.of(poster)) == @posters
   expect game.card.bouts.is_empty() and game.backstage.tapes == @shelf
   expect game.crowd.regulars == @regulars
@@ -366,6 +419,23 @@ fn book_for_poster(edit game: Season, edit model: Model, edit rng: random.Rng) {
   }
 }
 
+fn ring_in_both(edit game: Season, edit model: Model) -> Night {
+  before = copy game
+  report = game.ring_bell()
+  (extra, let_down) = model.open_doors(before.week)
+  heads = model.heads(model.bouts) + extra
+  expect report.night.attendance == heads
+  bonuses = model.show(before.week, heads, let_down)
+  expect report.night.reactions.map(reaction => reaction.bonus) == bonuses
+  pay = before.card.bouts.sum(bout => if bout.run_in is none { 60 } else { 80 })
+  printing = if before.card.promise is none { 0 } else { 40 }
+  reprinting = if before.card.postpones { 40 } else { 0 }
+  expect game.fund == before.fund + 5 * heads + bonuses.sum() - 200 - pay - printing - reprinting
+  model.hear(report)
+  model.check(game)
+  report.night
+}
+
 fn play_beside_model(seed: Int) -> List<Night> {
   var game = Season.new(seed), rng = random.stream(seed, 1), nights = List<Night>()
   var model = Model { friends: game.backstage.friends, shelf: game.backstage.tapes }
@@ -373,20 +443,7 @@ fn play_beside_model(seed: Int) -> List<Night> {
     book_for_poster(edit game, edit model, edit rng)
     book_at_random(edit game, edit model, edit rng)
     if rng.below(2) == 0 { book_in_both(edit game, edit model, :main_event(1)) }
-    before = copy game
-    report = game.ring_bell()
-    (extra, let_down) = model.open_doors(before.week)
-    heads = model.heads(model.bouts) + extra
-    expect report.night.attendance == heads
-    bonuses = model.show(before.week, heads, let_down)
-    expect report.night.reactions.map(reaction => reaction.bonus) == bonuses
-    pay = before.card.bouts.sum(bout => if bout.run_in is none { 60 } else { 80 })
-    printing = if before.card.promise is none { 0 } else { 40 }
-    reprinting = if before.card.postpones { 40 } else { 0 }
-    expect game.fund == before.fund + 5 * heads + bonuses.sum() - 200 - pay - printing - reprinting
-    model.hear(report)
-    model.check(game)
-    nights.push(report.night)
+    nights.push(ring_in_both(edit game, edit model))
   }
 
   expect game.crowd.posters.is_empty()
@@ -412,6 +469,85 @@ test "the random seasons have promises that are postponed, and that end in each 
   }
 
   expect outcomes.count(each => each.verdict is :postponed) >= 50
+}
+
+// Books one week of a feud, in which the offender's wrongs mostly pile up.
+fn book_for_feud(
+  edit game: Season,
+  edit model: Model,
+  victim: Performer,
+  offender: Performer,
+  edit rng: random.Rng,
+) {
+  warm_up = Bout { winner: victim, loser: anyone(edit rng), finish: :dirty }
+  run_in = RunIn { intruder: offender, deed: :attack, target: victim }
+  bookings: List<Booking> = match rng.below(12) {
+    0..=2 => [:bout(Bout { winner: offender, loser: victim, finish: :dirty })]
+    3..=4 => [:bout(warm_up), :run_in(run_in)]
+    5 => [:bout(warm_up), :run_in(RunIn { ..run_in, deed: :save }), :play_tape(1)]
+    6 => [:bout(Bout { winner: victim, loser: offender, finish: Finish.all[rng.below(3)] })]
+    else => []
+  }
+
+  for booking in bookings { book_in_both(edit game, edit model, booking) }
+}
+
+// A line of the list in one week, and the model's record of that feud.
+data Sighting { week: Int, listing: Listing, grudges: List<Grudge> }
+
+// Plays a season of feuding between real friends, or the two on the first tape. Returns what the
+// list says of one victim and offender in each week that it has them.
+fn follow_feud(seed: Int) -> List<Sighting> {
+  var game = Season.new(seed), rng = random.stream(seed, 1), sightings = List<Sighting>()
+  var model = Model { friends: game.backstage.friends, shelf: game.backstage.tapes }
+  (victim, offender) = if rng.below(2) == 0 {
+    (model.friends[0].first, model.friends[0].second)
+  } else {
+    (model.shelf[0].victim, model.shelf[0].offender)
+  }
+
+  while not game.is_over() {
+    for listing in printed_feuds(game) {
+      if listing.victim != victim or listing.offender != offender { continue }
+      sightings.push(Sighting { week: game.week, listing, grudges: model.feud(victim, offender) })
+    }
+
+    book_for_feud(edit game, edit model, victim, offender, edit rng)
+    _ = ring_in_both(edit game, edit model)
+  }
+
+  sightings
+}
+
+test "a feud is never ripe unless it's hotter than on last week's list" (seed: Int) {
+  sightings = follow_feud(seed)
+  for now in sightings {
+    before = sightings.first_where(each => each.week == now.week - 1) else continue
+    if now.listing.trend == "RIPE NOW." { expect now.listing.heat > before.listing.heat }
+  }
+}
+
+test "a feud that's left alone is ripe in the week that it was building to" (seed: Int) {
+  sightings = follow_feud(seed)
+  for early in sightings {
+    due = sightings.first_where(each => early.listing.trend.ends_with(" in week {each.week}."))
+      else continue
+    if due.week < 12 and due.grudges == early.grudges { expect due.listing.trend == "RIPE NOW." }
+  }
+}
+
+test "the random feuds often peak just as a wrong is forgotten, both above last Sunday and below" {
+  var hotter = 0, cooler = 0
+  for Sighting { week, listing, grudges } in List.filled_by(500, follow_feud)
+      .flat_map(each => each) {
+    left = grudges.filter(grudge => grudge.heat(week) > 0)
+    last_heat = heat_of(grudges, week - 1)
+    if heat_of(left, week - 1) == last_heat or trend_of(left, week) != "RIPE NOW." { continue }
+    hotter += Int(listing.heat > last_heat)
+    cooler += Int(listing.heat < last_heat)
+  }
+
+  expect hotter >= 20 and cooler >= 20
 }
 
 // Plays the newest tape every week, and returns the tapes that were played.
