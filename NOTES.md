@@ -26,6 +26,8 @@ SPEC.md is a short brief. These are the readings that I chose.
 12. The card's head count and money are the bell's.
 13. On the night that it's postponed, a poster draws nobody extra and uses no wrong.
 14. A season without postponements has the figures that it had before there were any.
+15. A feud is never called RIPE NOW when its heat is the same as on last week's list, or lower.
+16. If the list says that a feud is building to any week but the finale, and no new wrong, revenge or exposure touches it, it's RIPE NOW in that week.
 
 ## Other rules
 The game's own `rules` page (src/help.stet) gives heat, bonuses, promises, postponements, goodwill and what wins or loses regulars. These aren't on it.
@@ -42,7 +44,8 @@ The game's own `rules` page (src/help.stet) gives heat, bonuses, promises, postp
 - Rent is $200 even for a skipped week, each wrestler gets $30 and a run-in $20. The fund may go into debt, and the season goes on.
 - There are 60 regulars at first, and never fewer than 20. Each Sunday, even a dark one, a seventh of them drift off. A match wins 2, and 1 more for every 4 points of heat that it settles, but a rematch loses 2. One or two surprises win 2 each, and more than that lose 3 in all. A forgotten wrong loses 2.
 - Revenge at a heat below 20 still uses up its wrongs, but earns no fame and can count as a rematch.
-- The feuds list goes by the total heat of one offender's wrongs to one victim, leaving out any that are now forgotten. It says RIPE NOW when that has just risen and will get no higher, except in the finale, which is every feud's last chance.
+- The feuds list goes by the total heat of one offender's wrongs to one victim. A feud is building if a later Sunday of the season will be hotter. Failing that, it's the last chance in the finale, or if no heat will be left next week. Otherwise it's RIPE NOW if it's hotter than it was last Sunday, and going stale if it isn't.
+- Last Sunday's heat is what those wrongs really came to then. It includes one that was done that night or has since been forgotten, and never one that was avenged, or dropped by an exposure.
 - Revenge at a heat of 45 or more gets the biggest cheers. Below that, the cheer goes by whether it came early, on time or late.
 - A victim who wins by cheating settles nothing, and starts a grudge the other way.
 - A save makes two performers allies, unless there's an open wrong between them. A betrayal ends the alliance.

@@ -100,7 +100,9 @@ A match has *top billing* if it's the main event, or any match of the finale. A 
 ## What's only tested
 Random seasons are compared with a plain model, week by week. It keeps its own card and shelf, so it checks run-ins, cuts, moves, reveals, promises and postponements. It also works out posters, attendance, costs, regulars, fame, alliances, goodwill and the list of wrongs. It's told only the luck: who's friends, who's hurt, who's spotted and what's caught on tape.
 
-The chances of an injury, an exposure and a new tape are tested by counting many draws. Random seasons check that the printed card gives the heat that each match then settles, and the head count, money and verdict that the bell then gives. They check that payoffs, injuries, exposures, money and the postponement or end of each poster are printed. Random feuds check when one is called ripe. Reading commands and the rest of the text are tested by examples. Three scripted promoters check that patience wins the game, and haste doesn't.
+The printed feuds list is compared with the model's too, for its order, its heats and when a feud is called ripe. Random feuds check that one is never RIPE NOW unless it's hotter than on last week's list. They also check that one that's left alone is RIPE NOW in the week that it was building to, unless that's the finale.
+
+The chances of an injury, an exposure and a new tape are tested by counting many draws. Random seasons check that the printed card gives the heat that each match then settles, and the head count, money and verdict that the bell then gives. They check that payoffs, injuries, exposures, money and the postponement or end of each poster are printed. Reading commands and the rest of the text are tested by examples. Three scripted promoters check that patience wins the game, and haste doesn't.
 
 The proofs are about calls that return, so that the game never crashes is only tested. Overflow, and the ranges of goodwill, fame and regulars, are checked at run time wherever the compiler couldn't rule a fault out.
 

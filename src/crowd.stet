@@ -363,7 +363,7 @@ pub fn Crowd.learn_of_friendships(edit self, pairs: [Pair]) -> List<Poster> {
     @allies.has(pair) == ((old @allies).has(pair) or pairs.has(pair))
   }
 
-  claim @memory.sold == old @memory.sold
+  claim @memory.sold == old @memory.sold and @memory.forgotten == old @memory.forgotten
   claim result == (old @posters).filter(poster => pairs.has(poster.pair))
   claim @posters == (old @posters).filter(poster => not pairs.has(poster.pair))
   claim @fame == old @fame and identical(@last_met, old @last_met)

@@ -3,8 +3,9 @@ import ./calendar { last_week }
 import ./commentary { grievance }
 import ./memory { Memory, Wrong, total_heat }
 
-// All that one offender owes one victim.
-type Feud { wrongs: List<Wrong> } where not wrongs.is_empty()
+// All that one offender owes one victim. Their forgotten wrongs have no heat left, but one may
+// still have had some last Sunday.
+type Feud { wrongs: List<Wrong>, forgotten: List<Wrong> = [] } where not wrongs.is_empty()
 
 pub fn talk(memory: Memory, week: Int) -> Text {
   if memory.open.is_empty() {
@@ -25,11 +26,15 @@ pub fn talk(memory: Memory, week: Int) -> Text {
 
 fn hottest_first(memory: Memory, week: Int) -> List<Feud> {
   groups = memory.open.group_by(wrong => (wrong.victim, wrong.offender))
-  feuds = groups.values().map(wrongs => Feud { wrongs })
+  feuds = groups.map((rivals, wrongs) => Feud {
+    wrongs,
+    forgotten: memory.forgotten.filter(wrong => (wrong.victim, wrong.offender) == rivals),
+  })
+
   feuds.sorted_by(feud => -feud.heat(week))
 }
 
-fn Feud.heat(self, week: Int) -> Int { total_heat(@wrongs, week) }
+fn Feud.heat(self, week: Int) -> Int { total_heat(@wrongs, week) + total_heat(@forgotten, week) }
 
 // The earliest of the hottest weeks that the season has left.
 fn Feud.best_week(self, this_week: Int) -> Int {

@@ -65,7 +65,8 @@ pub type Memory {
   pub readonly seen: List<Wrong> = [],
   pub readonly open: List<Wrong> = [],  // neither avenged nor forgotten
   pub readonly avenged: List<Wrong> = [],
-  pub readonly sold: List<Wrong> = [],  // those that have sold tickets, through a poster
+  pub readonly forgotten: List<Wrong> = [],  // those that were still open when they went stale
+  pub readonly sold: List<Wrong> = [],       // those that have sold tickets, through a poster
 }
   // Only a wrong that was seen can be avenged, and no more often than it was seen.
   claim every wrong: Wrong {
@@ -140,7 +141,13 @@ pub fn Memory.forget_stale(edit self, week: Int) -> List<Wrong> {
     @open.has(wrong) == ((old @open).has(wrong) and (week < wrong.week or wrong.due_heat(week) > 0))
   }
 
+  // Forgetting a wrong doesn't take it out of the past.
+  claim every wrong: Wrong {
+    (@open + @forgotten).count_of(wrong) == (old @open + old @forgotten).count_of(wrong)
+  }
+
   stale = @open.filter(wrong => wrong.stale_week() <= week)
   @open.retain(wrong => wrong.stale_week() > week)
+  @forgotten.extend(stale)
   stale
 }
