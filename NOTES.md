@@ -2,9 +2,6 @@
 
 ## Open questions
 SPEC.md is a short brief. These are the readings that I chose.
-- **Can a poster be postponed in the finale?** No, though the ticket doesn't list that refusal. There's no next Sunday, so the poster would never be kept or broken (rule 11).
-- **Can it be postponed to a week that has a poster?** No, though the ticket doesn't list that either. A week has room for one, and only one is judged in a night (rule 11). The alternative is to push the later poster back too.
-- **Can the show that postpones also promise a match for next Sunday?** No, for the same reason. Whichever is typed second is turned down. It can promise any other week.
 - **Does a wrong on tape count as seen?** Yes, from the night that the tape is played, and not before.
 - **Can a prank that has been shown turn up on a new tape?** No, since it would look like one wrong paying twice. The same two people can be caught in another.
 - **What's a revenge match?** One in which the victim beats the offender without cheating. It settles every wrong that the crowd still holds against that offender for that victim.
@@ -35,6 +32,7 @@ The game's own `rules` page (src/help.stet) gives heat, bonuses, promises, postp
 - The last match is the main event. The tape opens the show, and goes back on the shelf if every match is cut. The promise and the postponement are dropped then too.
 - A tape can be avenged on the night that it's played, for very little, and the card counts it in that match's heat.
 - A poster goes up at the bell, even if one of its two is hurt in that show. Its $40 is paid even if an exposure takes it down that night. So are a postponement's $40 and its two regulars.
+- A later poster never moves to make room for a postponed one. If a postponement and a promise on one card both want next Sunday, whichever is typed second is turned down.
 - The crowd is told of an injury only on the night that it keeps someone from a promised match. It's told of none on a night when the poster is postponed.
 - The `posters` list shows what each would draw by itself, with no allowance for an injury. If a pair has two, the later one says that the earlier may use those wrongs first. A postponed poster stays under tonight's week until the bell.
 - A poster is kept or broken before that night's exposures, so an exposure doesn't excuse a promise that was just broken.
