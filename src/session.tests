@@ -803,3 +803,86 @@ test "a forgotten wrong is no part of the feud that goes the other way" {
   game.expect_talk("skip", "Sal wants Dot: heat 20 this Sunday, RIPE NOW.")
   expect game.play("feuds").count(" wants ") == 1
 }
+
+test "the cheer for a small revenge says whether it came early, on time or late" {
+  (skips, cheer, hat) = each(
+    (0, "They clap, but they'd hardly had time to get angry.", "$36"),
+    (1, "A roar goes up, and popcorn flies.", "$83"),
+    (2, "A cheer from those who still remember what it was about.", "$50"),
+  )
+
+  expect last_answer("rex cheats dot; bell; {"skip; ".repeat(skips)}dot beats rex; bell")
+    .contains("{cheer} The hat comes back with {hat}.")
+}
+
+test "revenge at a heat of 90 gets the biggest cheer" {
+  var game = Session.new(1)
+  _ = game.play("{betrayal}; dot beats otis; sal attacks dot; bell; skip; skip")
+  expect game.play("dot beats sal").contains("Revenge, at heat 90\n")
+  night = game.play("bell")
+  expect night.contains("Grown adults weep.") and night.contains("The hat comes back with $324.")
+  expect night.contains("72 people find") and night.contains("Regulars: 55.")
+}
+
+// Checks the Body column of this performer's row on the roster.
+fn Session.expect_body(edit self, who: Performer, body: Str) {
+  expect @play("roster")
+    .lines()
+    .any(row => row.starts_with(who.ring_name) and row.contains("  {body}  "))
+}
+
+test "the roster shows wear building up with each beating, and easing with rest" {
+  var game = Session.new(1)
+  game.expect_body(:dot, "fresh")
+  for (opponent, body) in [("pip", "fine"), ("otis", "sore"), ("vic", "battered")] {
+    _ = game.play("dot beats {opponent}; sal attacks dot; bell")
+    game.expect_body(:dot, body)
+  }
+
+  _ = game.play("skip")
+  game.expect_body(:dot, "sore")
+}
+
+test "a broken promise names both of its two if both are injured" {
+  var game = Session.new(4)
+  _ = game.play("rex squashes pip; sal attacks rex; promise rex pip 2; bell")
+  game.expect_body(:pip, "OUT for 2")
+  game.expect_body(:rex, "OUT for 3")
+  night = game.play("dot beats otis; bell")
+  expect night.contains(
+    "Pip and Rex are out injured, and most people understand. It costs you 4 regulars."
+  )
+  expect night.contains("80 people find") and night.contains("Regulars: 46.")
+}
+
+test "an exposure doesn't excuse a promise that was broken that night" {
+  night = last_answer("mona cheats sal; promise mona sal 2; bell; dot cheats june; bell")
+  expect night.contains("Somebody rips the poster off the door. It costs you 10 regulars.")
+  expect night.contains("EXPOSED: Mona and Sal") and not night.contains("comes down")
+  expect night.contains("Regulars: 31.")
+}
+
+test "friends who were exposed count as allies, and can start a new feud" {
+  var game = Session.new(11)
+  expect game.play("dot cheats june; bell").contains("EXPOSED: Dot and June")
+  night = game.play("dot cheats june; bell")
+  expect night.contains("BETRAYAL!")
+  expect night.contains("June wants Dot: heat 9 this Sunday, building to 60 in week 6.")
+  expect game.play("secrets").contains("Dot & June")
+}
+
+test "no news follows the finale, even of a wrong that's forgotten" {
+  var game = Session.new(1)
+  finale = game.play("{"skip; ".repeat(7)}rex cheats dot; bell; skip; skip; skip; skip")
+  expect game.season.crowd.memory.forgotten.size == 1
+  expect not finale.contains("After the show") and not finale.contains("Nobody cares any more.")
+  expect finale.contains("The roof fund stands at -$2,165.")
+}
+
+test "a word that can't be read is named in the answer" (seed: Int) {
+  var game = Session.new(seed)
+  expect game.play("dot beats hulk")
+    == "Nobody here is called hulk. The names are dot, june, mona, otis, pip, rex, sal, vic."
+  expect game.play("cut two") == "That needs a number from the list, not two."
+  expect game.play("promise dot sal soon") == "That needs a week's number, not soon."
+}
