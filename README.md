@@ -110,7 +110,7 @@ The proofs are about calls that return, so that the game never crashes is only t
 | In src/ | What it has |
 |-|-|
 | cast, calendar, card | The performers, the weeks, and one Sunday's script |
-| memory, poster, crowd | What the audience has seen and been promised, and how it reacts and pays |
+| memory, poster, crowd, crowd/ | What the audience has seen and been promised, and how it reacts and pays |
 | backstage | Injuries, pride, friendships and unplayed tapes |
 | season | The whole game's state, and every change to it |
 | main, session, command | Reading and answering lines |

@@ -1,18 +1,15 @@
 // The audience. All that it knows comes from the cards that it has watched, and from secrets
 // that got out.
+part crowd/bouts, crowd/night, crowd/promises
+
 import ./calendar { Week }
 import ./card { Bout, Card, Finish, RunIn, Tape, listed, nobody_wrestles_twice }
 import ./cast { Pair, Performer }
 import ./memory { Memory, Offense, Wrong, total_heat }
 import ./poster { Outcome, Poster, Verdict }
 
-const ticket_price = 5
 const diehards = 20  // These regulars come however bad the show gets.
-const rematch_weeks = 2
-const fans_lost_per_stale_wrong = 2
 const fans_lost_per_exposure = 8
-const satisfying_heat = 20   // Any less, and revenge makes no star and excuses no rematch.
-const welcome_surprises = 2  // After this many in a night, the crowd groans.
 
 type Fame = Int where 1 <= it <= 9
 type Regulars = Int where it >= diehards
@@ -26,70 +23,6 @@ pub type Crowd {
   last_met: Map<Pair, Int> = Map(),  // the week of each pair's latest match
 }
 
-// When a bout goes on, and in front of how many.
-data Stage { week: Week, attendance: Size, has_top_billing: Bool }
-
-// What a run-in means to the crowd. It's suspicious when one enemy saves another.
-pub type Surprise = ambush | betrayal | alliance | suspicious
-
-// How the crowd took one bout.
-pub data Reaction {
-  bout: Bout,
-  is_rematch: Bool,
-  settled: List<Wrong>,  // the wrongs that the winner avenged
-  bonus: Int,            // in dollars
-  is_betrayal: Bool,     // The winner cheated an ally.
-  surprise: Surprise?,   // what the run-in meant
-}
-
-// Revenge is the victim's honest win over the offender.
-pub spec fn avenges(bout: Bout, wrong: Wrong) -> Bool {
-  wrong.victim == bout.winner and wrong.offender == bout.loser and bout.finish is not :dirty
-}
-
-// There's no bonus without a wrong, and only revenge settles one.
-pub spec fn Reaction.is_earned(self) -> Bool {
-  @bonus >= 0
-    and (@bonus == 0 or not @settled.is_empty())
-    and every wrong in @settled { avenges(@bout, wrong) }
-}
-
-// Everyone pays a nickel for each point of heat in the wrongs that were settled, and for nothing
-// else. A squash pays half as much again, and a match without top billing pays half.
-pub spec fn Reaction.due_bonus(self, week: Int, attendance: Int, has_top_billing: Bool) -> Int {
-  cents = 5 * @settled.sum(wrong => wrong.due_heat(week)) * attendance
-  if @bout.finish is :squash {
-    if has_top_billing { 3 * cents / 200 } else { 3 * cents / 400 }
-  } else {
-    if has_top_billing { cents / 100 } else { cents / 200 }
-  }
-}
-
-// A tape that was played, and what the crowd called the wrong on it.
-pub data Screening { tape: Tape, offense: Offense }
-
-// A show, as it looked from the seats.
-pub data Night {
-  week: Int,
-  attendance: Int,
-  screening: Screening?,
-  reactions: List<Reaction>,
-  announced: Poster?,
-  gone_stale: List<Wrong>,
-  outcome: Outcome?,  // of the poster for tonight
-  walkouts: Int = 0,  // the regulars who left over a broken or postponed promise
-}
-
-pub fn Night.ticket_money(self) -> Int { @attendance * ticket_price }
-
-pub fn Night.bonus(self) -> Int { @reactions.sum(reaction => reaction.bonus) }
-
-pub fn Night.gate(self) -> Int {
-  claim result == 5 * @attendance + @reactions.sum(reaction => reaction.bonus)
-
-  @ticket_money() + @bonus()
-}
-
 pub fn Crowd.new() -> Crowd {
   var fame: [Fame; 8] = [1; 8]
   for performer in Performer.all { fame[Int(performer)] = performer.first_fame }
@@ -97,74 +30,6 @@ pub fn Crowd.new() -> Crowd {
 }
 
 pub fn Crowd.fame_of(self, performer: Performer) -> Int { @fame[Int(performer)] }
-
-pub fn Crowd.poster_for(self, week: Int) -> Poster? {
-  @posters.first_where(poster => poster.week == week)
-}
-
-// The poster that this card moves to next Sunday, as it will then read.
-pub fn Crowd.reprint(self, card: Card, week: Int) -> Poster? {
-  claim (result is not none) == (card.postpones and @poster_for(week) is not none)
-  claim if result is some(moved) and @poster_for(week) is some(poster) {
-    moved.pair == poster.pair and moved.week == week + 1 and moved.notice == poster.notice
-  }
-
-  if card.postpones { @poster_for(week)?.reprinted() } else { none }
-}
-
-// Whether just one of the pair is out, and this ally of theirs headlines against the other.
-spec fn Crowd.has_stand_in(
-  self,
-  ally: Performer,
-  pair: Pair,
-  card: Card,
-  week: Int,
-  injured: [Performer],
-) -> Bool {
-  (injured == [pair.first]
-      and @allies.has(Pair.of(ally, pair.first))
-      and card.headlines(pair.second, ally, week))
-    or (injured == [pair.second]
-      and @allies.has(Pair.of(ally, pair.second))
-      and card.headlines(pair.first, ally, week))
-}
-
-// Unless the card postpones it, a promise is kept by the match on its poster or by a stand-in, and
-// anything else breaks it.
-pub spec fn Crowd.is_fair_verdict(self, outcome: Outcome, card: Card) -> Bool {
-  opaque
-  if card.postpones { return outcome.verdict is :postponed }
-  pair = outcome.poster.pair
-  week = outcome.poster.week
-  is_kept = card.headlines(pair.first, pair.second, week)
-  match outcome.verdict {
-    :kept => is_kept
-    :stand_in(ally) => not is_kept and @has_stand_in(ally, pair, card, week, outcome.injured)
-    :broken => not is_kept
-      and every ally: Performer { not @has_stand_in(ally, pair, card, week, outcome.injured) }
-    :postponed => false
-  }
-}
-
-// A kept promise uses each open wrong between its two that hasn't sold tickets, and no other. A
-// broken or postponed one uses none.
-pub spec fn Crowd.is_fair_sale(self, outcome: Outcome) -> Bool {
-  opaque
-  every wrong: Wrong {
-    is_used = outcome.verdict is :kept | :stand_in(_)
-      and Pair.of(wrong.offender, wrong.victim) == outcome.poster.pair
-      and not @memory.sold.has(wrong)
-    outcome.sold.count_of(wrong) == if is_used { @memory.open.count_of(wrong) } else { 0 }
-  }
-}
-
-// A poster never keeps anyone away. Nobody extra comes but for a wrong that the crowd has already
-// seen, and that has never sold a ticket.
-pub spec fn Crowd.is_honest_draw(self, outcome: Outcome) -> Bool {
-  0 <= outcome.extra <= 60
-    and (outcome.extra == 0 or not outcome.sold.is_empty())
-    and every wrong in outcome.sold { @memory.seen.has(wrong) and not @memory.sold.has(wrong) }
-}
 
 // `injured` has those on tonight's poster who are out.
 pub fn Crowd.watch(edit self, card: Card, week: Week, injured: [Performer] = []) -> Night {
@@ -379,48 +244,6 @@ pub fn Crowd.learn_of_friendships(edit self, pairs: [Pair]) -> List<Poster> {
   taken_down
 }
 
-// Takes down the poster for tonight, if there is one, and holds the card to it.
-fn Crowd.open_doors(edit self, card: Card, week: Week, injured: [Performer]) -> Outcome? {
-  claim result?.poster == (old self).poster_for(week)
-  claim if result is some(outcome) { (outcome.verdict is :postponed) == card.postpones }
-  claim if result is some(outcome) { (old self).is_honest_draw(outcome) }
-  claim if card.bouts.is_empty() { (result?.extra else 0) == 0 }
-  claim if card.postpones and result is some(outcome) {
-    outcome.extra == 0 and outcome.sold.is_empty()
-  }
-
-  claim @memory.sold == old @memory.sold + (result?.sold else [])
-  claim @posters == (old @posters).filter(poster => poster.week != week)
-  claim @memory.seen == old @memory.seen
-    and @memory.open == old @memory.open
-    and @memory.avenged == old @memory.avenged
-  claim if result is some(outcome) {
-    outcome.injured == injured
-      and (old self).is_fair_verdict(outcome, card)
-      and (old self).is_fair_sale(outcome)
-      and outcome.extra == outcome.due_extra()
-  }
-
-  poster = try @poster_for(week)
-  @posters.retain(each => each.week != week)
-  verdict = @judge(poster.pair, card, week, injured)
-  sold = if verdict is :broken | :postponed { [] } else { @memory.sell(poster.pair) }
-  extra = if verdict is :stand_in(_) { poster.draw(sold) / 2 } else { poster.draw(sold) }
-  Outcome { poster, verdict, injured, sold, extra }
-}
-
-// If just one of the two is out, the crowd accepts that one's ally instead.
-fn Crowd.judge(self, pair: Pair, card: Card, week: Week, injured: [Performer]) -> Verdict {
-  require injured.all(who => who == pair.first or who == pair.second)
-
-  if card.postpones { return :postponed }
-  if card.top_opponent(pair.first, week) == pair.second { return :kept }
-  [absent] = injured else return :broken
-  present = if absent == pair.first { pair.second } else { pair.first }
-  opponent = card.top_opponent(present, week) else return :broken
-  if @allies.has(Pair.of(opponent, absent)) { :stand_in(opponent) } else { :broken }
-}
-
 // Each name on the card brings its own fans, and twice as many for the main event.
 pub fn Crowd.turnout(self, card: Card) -> Int {
   claim if card.bouts.is_empty() { result == 0 } else { result > @regulars }
@@ -435,138 +258,7 @@ pub fn Crowd.turnout(self, card: Card) -> Int {
   heads
 }
 
-fn Crowd.watch_bout(edit self, bout: Bout, stage: Stage) -> Reaction {
-  proved require bout.run_in_fits()
-  claim result.is_earned()
-  claim result.bonus == result.due_bonus(stage.week, stage.attendance, stage.has_top_billing)
-  claim result.bout == bout
-  claim @memory.avenged == old @memory.avenged + result.settled
-  claim @memory.seen.size
-    == old @memory.seen.size
-      + Int(bout.finish is :dirty)
-      + Int(bout.run_in is some(run_in) and run_in.deed is :attack)
-  claim every wrong: Wrong {
-    if wrong.week != stage.week or not bout.shows_wrong(wrong.offender, wrong.victim) {
-      @memory.seen.count(each => each == wrong) == (old @memory.seen).count(each => each == wrong)
-    }
-  }
-
-  claim every wrong in result.settled { (old @memory.open).has(wrong) }
-  claim every wrong in old @memory.open {
-    if avenges(bout, wrong) { result.settled.has(wrong) } else { @memory.open.has(wrong) }
-  }
-
-  claim every wrong in @memory.open { (old @memory.open).has(wrong) or wrong.week == stage.week }
-  claim every wrong: Wrong {
-    @memory.times_dropped(wrong) == (old @memory).times_dropped(wrong)
-  }
-
-  claim every offender: Performer, victim: Performer {
-    @memory.times_seen(offender, victim)
-      == (old @memory).times_seen(offender, victim) + Int(bout.shows_wrong(offender, victim))
-  }
-
-  claim every pair: Pair {
-    if (old @memory).saw_betrayal(pair, stage.week) { @memory.saw_betrayal(pair, stage.week) }
-  }
-
-  claim every offender: Performer, victim: Performer {
-    pair = Pair.of(offender, victim)
-    if (old @allies).has(pair) and not @memory.saw_betrayal(pair, stage.week) {
-      @allies.has(pair) and not bout.shows_wrong(offender, victim)
-    }
-  }
-
-  week = stage.week
-  pair = Pair.of(bout.winner, bout.loser)
-  is_rematch = @last_met.get(pair) is some(met) and week - met <= rematch_weeks
-  @last_met[pair] = week
-
-  var settled = List<Wrong>(), is_betrayal = false
-  if bout.finish is :dirty {
-    is_betrayal = @witness(bout.winner, bout.loser, :cheating, week) is :betrayal
-  } else {
-    settled = @memory.avenge(bout.winner, bout.loser)
-  }
-
-  heat = total_heat(settled, week)
-  if bout.finish is :squash or heat >= satisfying_heat { @change_fame(bout.winner, 1) }
-  if bout.finish is :squash { @change_fame(bout.loser, -1) }
-  bonus = revenge_bonus(heat, bout.finish, stage)
-  surprise = bout.run_in.map(run_in => @watch_run_in(run_in, week))
-  Reaction {
-    bout,
-    is_rematch: is_rematch and heat < satisfying_heat,
-    settled,
-    bonus,
-    is_betrayal,
-    surprise,
-  }
-}
-
-fn Crowd.watch_run_in(edit self, run_in: RunIn, week: Week) -> Surprise {
-  match run_in.deed {
-    :attack => {
-      offense = @witness(run_in.intruder, run_in.target, :ambush, week)
-      if offense is :betrayal { :betrayal } else { :ambush }
-    }
-    :save => {
-      pair = Pair.of(run_in.intruder, run_in.target)
-      if @memory.has_feud(pair) { return :suspicious }
-      @allies.push_unique(pair)
-      :alliance
-    }
-  }
-}
-
-// Remembers a wrong, and returns what the crowd calls it. Any wrong done to an ally is a betrayal,
-// and ends the alliance.
-fn Crowd.witness(
-  edit self,
-  offender: Performer,
-  victim: Performer,
-  act: Offense,
-  week: Week,
-) -> Offense {
-  pair = Pair.of(offender, victim)
-  offense: Offense = if @allies.has(pair) { :betrayal } else { act }
-  @allies.retain(each => each != pair)
-  @memory.witness(Wrong { offender, victim, offense, week })
-  offense
-}
-
-// The hat goes round, and everyone puts in a nickel for each point of heat. A squash gets half
-// as much again, and the undercard only half.
-fn revenge_bonus(heat: Int, finish: Finish, stage: Stage) -> Int {
-  var cents = 5 * heat * stage.attendance
-  if finish is :squash { cents += cents / 2 }
-  if not stage.has_top_billing { cents /= 2 }
-  cents / 100
-}
-
-fn Reaction.excitement(self, week: Int) -> Int {
-  if @is_rematch { -2 } else { 2 + total_heat(@settled, week) / 4 }
-}
-
-fn Night.surprise_count(self) -> Int {
-  run_ins = @reactions.count(reaction => reaction.surprise is not none)
-  if @screening is none { run_ins } else { run_ins + 1 }
-}
-
-pub fn Night.is_overbooked(self) -> Bool { @surprise_count() > welcome_surprises }
-
-fn Night.excitement(self) -> Int {
-  surprises = if @is_overbooked() { -3 } else { 2 * @surprise_count() }
-  @reactions.sum(reaction => reaction.excitement(@week))
-    + surprises
-    - fans_lost_per_stale_wrong * @gone_stale.size
-}
-
 // The excitement that it takes to hold on to the regulars. A bigger crowd is harder to please.
 fn Crowd.expectation(self) -> Int { @regulars / 7 }
 
 fn Crowd.change_regulars(edit self, change: Int) { @regulars = max(@regulars + change, diehards) }
-
-fn Crowd.change_fame(edit self, performer: Performer, change: Int) {
-  @fame[Int(performer)] = (@fame_of(performer) + change).clamp(1, 9)
-}

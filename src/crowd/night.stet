@@ -1,0 +1,49 @@
+// The record of one show, with the money that it took and the excitement that it made.
+part of crowd
+
+const ticket_price = 5
+const fans_lost_per_stale_wrong = 2
+const welcome_surprises = 2  // After this many in a night, the crowd groans.
+
+// A tape that was played, and what the crowd called the wrong on it.
+pub data Screening { tape: Tape, offense: Offense }
+
+// A show, as it looked from the seats.
+pub data Night {
+  week: Int,
+  attendance: Int,
+  screening: Screening?,
+  reactions: List<Reaction>,
+  announced: Poster?,
+  gone_stale: List<Wrong>,
+  outcome: Outcome?,  // of the poster for tonight
+  walkouts: Int = 0,  // the regulars who left over a broken or postponed promise
+}
+
+pub fn Night.ticket_money(self) -> Int { @attendance * ticket_price }
+
+pub fn Night.bonus(self) -> Int { @reactions.sum(reaction => reaction.bonus) }
+
+pub fn Night.gate(self) -> Int {
+  claim result == 5 * @attendance + @reactions.sum(reaction => reaction.bonus)
+
+  @ticket_money() + @bonus()
+}
+
+fn Night.surprise_count(self) -> Int {
+  run_ins = @reactions.count(reaction => reaction.surprise is not none)
+  if @screening is none { run_ins } else { run_ins + 1 }
+}
+
+pub fn Night.is_overbooked(self) -> Bool { @surprise_count() > welcome_surprises }
+
+fn Reaction.excitement(self, week: Int) -> Int {
+  if @is_rematch { -2 } else { 2 + total_heat(@settled, week) / 4 }
+}
+
+fn Night.excitement(self) -> Int {
+  surprises = if @is_overbooked() { -3 } else { 2 * @surprise_count() }
+  @reactions.sum(reaction => reaction.excitement(@week))
+    + surprises
+    - fans_lost_per_stale_wrong * @gone_stale.size
+}
