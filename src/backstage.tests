@@ -100,7 +100,7 @@ test "only friends who are feuding get spotted, about one week in five" {
   var audience = Crowd.new(), card = Card.new(), spotted = List<Pair>()
   card.add(Bout { ..dot_beats_rex, finish: :dirty })
   card.add(Bout { winner: :vic, loser: :june, finish: :dirty })
-  _ = audience.watch(card, 1)
+  _ = audience.watch(card, 1, injured: [])
   for _ in 0..1000 { spotted.extend(locker_room.spot_friends(audience)) }
   expect 150 <= spotted.size <= 250 and spotted.all(pair => pair == Pair.of(:dot, :rex))
 }
@@ -109,7 +109,7 @@ test "the tapes on the shelf have no part in who's hurt or spotted" (seed: Int) 
   friends: List<Pair> = [Pair.of(:dot, :rex)]
   var audience = Crowd.new(), card = Card.new()
   card.add(Bout { ..dot_beats_rex, finish: :dirty })
-  _ = audience.watch(card, 1)
+  _ = audience.watch(card, 1, injured: [])
 
   var stocked = Backstage { ..Backstage.new(seed), friends }
   for _ in 0..12 {

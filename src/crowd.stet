@@ -32,7 +32,7 @@ pub fn Crowd.new() -> Crowd {
 pub fn Crowd.fame_of(self, performer: Performer) -> Int { @fame[Int(performer)] }
 
 // `injured` has those on tonight's poster who are out.
-pub fn Crowd.watch(edit self, card: Card, week: Week, injured: [Performer] = []) -> Night {
+pub fn Crowd.watch(edit self, card: Card, week: Week, injured: [Performer]) -> Night {
   // The crowd comes to know of no wrong but those that are acted out or played on tape tonight.
   claim every wrong: Wrong {
     if wrong.week != week or not card.shows_wrong(wrong.offender, wrong.victim) {
@@ -128,7 +128,8 @@ pub fn Crowd.watch(edit self, card: Card, week: Week, injured: [Performer] = [])
 
   // A broken or postponed promise costs regulars after the night's usual change, down to the
   // last 20.
-  spec usual = max(old @regulars + result.excitement() - (old self).expectation(), 20)
+  spec won = excitement(result.week, result.screening, result.reactions, result.gone_stale)
+  spec usual = max(old @regulars + won - (old self).expectation(), 20)
   claim @regulars == max(usual - (result.outcome?.due_penalty() else 0), 20)
   claim result.walkouts == usual - @regulars
 
@@ -139,7 +140,6 @@ pub fn Crowd.watch(edit self, card: Card, week: Week, injured: [Performer] = [])
       + listed((old self).reprint(card, week))
       + listed(card.promise)
 
-  reprint = @reprint(card, week)
   outcome = @open_doors(card, week, injured)
   attendance = @turnout(card) + (outcome?.extra else 0)
   screening = card.tape.map(tape => Screening {
@@ -193,22 +193,19 @@ pub fn Crowd.watch(edit self, card: Card, week: Week, injured: [Performer] = [])
     reactions.push(@watch_bout(bout, Stage { week, attendance, has_top_billing }))
   }
 
-  if reprint is some(poster) { @posters.push(poster) }
-  if card.promise is some(poster) { @posters.push(poster) }
-  var night = Night {
+  gone_stale = @memory.forget_stale(week + 1)
+  @change_regulars(excitement(week, screening, reactions, gone_stale) - @expectation())
+  walkouts = @close_doors(card, week, outcome)
+  Night {
     week,
     attendance,
     screening,
     reactions,
     announced: card.promise,
-    gone_stale: @memory.forget_stale(week + 1),
+    gone_stale,
     outcome,
+    walkouts,
   }
-
-  @change_regulars(night.excitement() - @expectation())
-  night.walkouts = min(outcome?.penalty() else 0, @regulars - diehards)
-  @change_regulars(-night.walkouts)
-  night
 }
 
 // Word gets out that two enemies are really friends. Their feud is over, and they count as allies.

@@ -4,7 +4,7 @@ const sal_beats_pip = Bout { winner: :sal, loser: :pip, finish: :clean }
 fn Crowd.see(edit self, week: Week, bouts: [Bout]) -> Night {
   var card = Card.new()
   for bout in bouts { card.add(bout) }
-  @watch(card, week)
+  @watch(card, week, injured: [])
 }
 
 test "famous names sell tickets, most of all in the main event" {
@@ -145,7 +145,7 @@ test "a tape's wrong dates from the night that it's played" {
   if was_ally { _ = crowd.see(1, [sal_saves_dot]) }
   card.add(dot_beats_rex)
   card.play_tape(Tape { offender: :sal, victim: :dot, prank: :cape })
-  _ = crowd.watch(card, 7)
+  _ = crowd.watch(card, 7, injured: [])
   offense: Offense = if was_ally { :betrayal } else { :sabotage }
   expect crowd.memory.open == [Wrong { offender: :sal, victim: :dot, offense, week: 7 }]
 }
@@ -170,7 +170,7 @@ test "a stand-in is judged as the doors open, before a tape ends the alliance" {
   crowd.posters.push(Poster { pair: Pair.of(:dot, :pip), week: 2, notice: 1 })
   card.add(sal_beats_pip)
   card.play_tape(Tape { offender: :sal, victim: :dot, prank: :cape })
-  expect crowd.watch(card, 2, [:dot]).outcome?.verdict == :stand_in(:sal)
+  expect crowd.watch(card, 2, injured: [:dot]).outcome?.verdict == :stand_in(:sal)
   expect crowd.allies.is_empty()
 }
 

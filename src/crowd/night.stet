@@ -17,7 +17,7 @@ pub data Night {
   announced: Poster?,
   gone_stale: List<Wrong>,
   outcome: Outcome?,  // of the poster for tonight
-  walkouts: Int = 0,  // the regulars who left over a broken or postponed promise
+  walkouts: Int,      // the regulars who left over a broken or postponed promise
 }
 
 pub fn Night.ticket_money(self) -> Int { @attendance * ticket_price }
@@ -30,20 +30,23 @@ pub fn Night.gate(self) -> Int {
   @ticket_money() + @bonus()
 }
 
-fn Night.surprise_count(self) -> Int {
-  run_ins = @reactions.count(reaction => reaction.surprise is not none)
-  if @screening is none { run_ins } else { run_ins + 1 }
+pub fn Night.is_overbooked(self) -> Bool {
+  surprise_count(@screening, @reactions) > welcome_surprises
 }
 
-pub fn Night.is_overbooked(self) -> Bool { @surprise_count() > welcome_surprises }
+fn surprise_count(screening: Screening?, reactions: [Reaction]) -> Int {
+  run_ins = reactions.count(reaction => reaction.surprise is not none)
+  if screening is none { run_ins } else { run_ins + 1 }
+}
+
+// The regulars that a night wins, before any drift off or walk out over a poster.
+fn excitement(week: Int, screening: Screening?, reactions: [Reaction], gone_stale: [Wrong]) -> Int {
+  surprises = surprise_count(screening, reactions)
+  reactions.sum(reaction => reaction.excitement(week))
+    + (if surprises > welcome_surprises { -3 } else { 2 * surprises })
+    - fans_lost_per_stale_wrong * gone_stale.size
+}
 
 fn Reaction.excitement(self, week: Int) -> Int {
   if @is_rematch { -2 } else { 2 + total_heat(@settled, week) / 4 }
-}
-
-fn Night.excitement(self) -> Int {
-  surprises = if @is_overbooked() { -3 } else { 2 * @surprise_count() }
-  @reactions.sum(reaction => reaction.excitement(@week))
-    + surprises
-    - fans_lost_per_stale_wrong * @gone_stale.size
 }

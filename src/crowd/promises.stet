@@ -1,4 +1,5 @@
-// How the crowd holds the promoter to a poster.
+// A poster's night. As the doors open, the crowd holds the card to tonight's poster, and any extra
+// people come in. As they close, the posters change, and those who were let down walk out.
 part of crowd
 
 pub fn Crowd.poster_for(self, week: Int) -> Poster? {
@@ -15,7 +16,8 @@ pub fn Crowd.reprint(self, card: Card, week: Int) -> Poster? {
   if card.postpones { @poster_for(week)?.reprinted() } else { none }
 }
 
-// Takes down the poster for tonight, if there is one, and holds the card to it.
+// Holds the card to tonight's poster, if there is one. This comes before the show, so that
+// tonight's wrongs and saves have no part in it.
 fn Crowd.open_doors(edit self, card: Card, week: Week, injured: [Performer]) -> Outcome? {
   claim result?.poster == (old self).poster_for(week)
   claim if result is some(outcome) { (outcome.verdict is :postponed) == card.postpones }
@@ -26,7 +28,6 @@ fn Crowd.open_doors(edit self, card: Card, week: Week, injured: [Performer]) -> 
   }
 
   claim @memory.sold == old @memory.sold + (result?.sold else [])
-  claim @posters == (old @posters).filter(poster => poster.week != week)
   claim @memory.seen == old @memory.seen
     and @memory.open == old @memory.open
     and @memory.avenged == old @memory.avenged
@@ -38,11 +39,23 @@ fn Crowd.open_doors(edit self, card: Card, week: Week, injured: [Performer]) -> 
   }
 
   poster = try @poster_for(week)
-  @posters.retain(each => each.week != week)
   verdict = @judge(poster.pair, card, week, injured)
   sold = if verdict is :broken | :postponed { [] } else { @memory.sell(poster.pair) }
   extra = if verdict is :stand_in(_) { poster.draw(sold) / 2 } else { poster.draw(sold) }
   Outcome { poster, verdict, injured, sold, extra }
+}
+
+// Changes the posters, and returns how many regulars walk out over tonight's. This comes after the
+// night's usual change in regulars, since the diehards stay whatever happens.
+fn Crowd.close_doors(edit self, card: Card, week: Week, outcome: Outcome?) -> Int {
+  reprint = @reprint(card, week)  // It's made from tonight's poster, so that has to be still up.
+  @posters.retain(poster => poster.week != week)
+  if reprint is some(poster) { @posters.push(poster) }
+  if card.promise is some(poster) { @posters.push(poster) }
+
+  walkouts = min(outcome?.penalty() else 0, @regulars - diehards)
+  @change_regulars(-walkouts)
+  walkouts
 }
 
 // If just one of the two is out, the crowd accepts that one's ally instead.
