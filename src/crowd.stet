@@ -142,57 +142,8 @@ pub fn Crowd.watch(edit self, card: Card, week: Week, injured: [Performer]) -> N
 
   outcome = @open_doors(card, week, injured)
   attendance = @turnout(card) + (outcome?.extra else 0)
-  screening = card.tape.map(tape => Screening {
-    tape,
-    offense: @witness(tape.offender, tape.victim, :sabotage, week),
-  })
-
-  var reactions = List<Reaction>()
-  for index, bout in card.bouts {
-    invariant reactions.size == index
-    invariant @regulars == old @regulars
-    invariant @memory.avenged
-      == old @memory.avenged + reactions.flat_map(reaction => reaction.settled)
-    invariant every wrong: Wrong {
-      if wrong.week != week or not card.shows_wrong(wrong.offender, wrong.victim) {
-        @memory.seen.count(each => each == wrong) == (old @memory.seen).count(each => each == wrong)
-      }
-    }
-
-    invariant @memory.seen.size
-        + card.bouts[index..].count(later => later.finish is :dirty)
-        + card.bouts[index..].count(
-          later => later.run_in is some(run_in) and run_in.deed is :attack
-        )
-      == old @memory.seen.size + card.wrong_count()
-    invariant every wrong in @memory.open { (old @memory.open).has(wrong) or wrong.week == week }
-    invariant every reaction in reactions {
-      every wrong in reaction.settled { (old @memory.open).has(wrong) or wrong.week == week }
-    }
-
-    invariant every wrong in old @memory.open {
-      @memory.open.has(wrong) or any earlier in 0..index { avenges(card.bouts[earlier], wrong) }
-    }
-
-    invariant every offender: Performer, victim: Performer {
-      @memory.times_seen(offender, victim)
-          + card.bouts[index..].count(later => later.shows_wrong(offender, victim))
-        == (old @memory).times_seen(offender, victim) + card.times_shown(offender, victim)
-    }
-
-    invariant every offender: Performer, victim: Performer {
-      pair = Pair.of(offender, victim)
-      if (old @allies).has(pair) and not @memory.saw_betrayal(pair, week) {
-        @allies.has(pair)
-          and @memory.times_seen(offender, victim) == (old @memory).times_seen(offender, victim)
-      }
-    }
-
-    proof nobody_wrestles_twice(card, index)
-    has_top_billing = card.has_top_billing(index, week)
-    reactions.push(@watch_bout(bout, Stage { week, attendance, has_top_billing }))
-  }
-
+  screening = card.tape.map(tape => @watch_tape(tape, week))
+  reactions = @watch_bouts(card, week, attendance)
   gone_stale = @memory.forget_stale(week + 1)
   @change_regulars(excitement(week, screening, reactions, gone_stale) - @expectation())
   walkouts = @close_doors(card, week, outcome)

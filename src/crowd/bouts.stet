@@ -1,4 +1,5 @@
-// How the crowd takes a match: the wrongs that it sees, and what it pays to see them avenged.
+// How the crowd takes a tape or a match: the wrongs that it sees, and what it pays to see them
+// avenged.
 part of crowd
 
 const rematch_weeks = 2
@@ -50,6 +51,74 @@ fn revenge_bonus(heat: Int, finish: Finish, stage: Stage) -> Int {
   if finish is :squash { cents += cents / 2 }
   if not stage.has_top_billing { cents /= 2 }
   cents / 100
+}
+
+fn Crowd.watch_tape(edit self, tape: Tape, week: Week) -> Screening {
+  Screening { tape, offense: @witness(tape.offender, tape.victim, :sabotage, week) }
+}
+
+fn Crowd.watch_bouts(edit self, card: Card, week: Week, attendance: Size) -> List<Reaction> {
+  // A wrong between allies goes down as a betrayal.
+  claim every offender: Performer, victim: Performer {
+    pair = Pair.of(offender, victim)
+    if (old @allies).has(pair) and card.bouts.any(bout => bout.shows_wrong(offender, victim)) {
+      @memory.saw_betrayal(pair, week)
+    }
+  }
+
+  var reactions = List<Reaction>()
+  for index, bout in card.bouts {
+    invariant reactions.size == index
+    invariant @regulars == old @regulars
+    invariant @memory.avenged
+      == old @memory.avenged + reactions.flat_map(reaction => reaction.settled)
+    invariant every wrong: Wrong {
+      if wrong.week != week or not card.shows_wrong(wrong.offender, wrong.victim) {
+        @memory.seen.count(each => each == wrong) == (old @memory.seen).count(each => each == wrong)
+      }
+    }
+
+    invariant @memory.seen.size
+      == old @memory.seen.size
+        + card.bouts[..index].count(done => done.finish is :dirty)
+        + card.bouts[..index].count(done => done.run_in is some(run_in) and run_in.deed is :attack)
+    invariant every wrong in @memory.open { (old @memory.open).has(wrong) or wrong.week == week }
+    invariant every reaction in reactions {
+      every wrong in reaction.settled { (old @memory.open).has(wrong) or wrong.week == week }
+    }
+
+    invariant every wrong in old @memory.open {
+      @memory.open.has(wrong) or any earlier in 0..index { avenges(card.bouts[earlier], wrong) }
+    }
+
+    invariant every offender: Performer, victim: Performer {
+      @memory.times_seen(offender, victim)
+        == (old @memory).times_seen(offender, victim)
+          + card.bouts[..index].count(done => done.shows_wrong(offender, victim))
+    }
+
+    invariant every offender: Performer, victim: Performer {
+      pair = Pair.of(offender, victim)
+      if (old @allies).has(pair) and not @memory.saw_betrayal(pair, week) {
+        @allies.has(pair)
+          and every done in 0..index { not card.bouts[done].shows_wrong(offender, victim) }
+      }
+    }
+
+    invariant every pair: Pair {
+      if (old @memory).saw_betrayal(pair, week) { @memory.saw_betrayal(pair, week) }
+    }
+
+    invariant every wrong: Wrong {
+      @memory.times_dropped(wrong) == (old @memory).times_dropped(wrong)
+    }
+
+    proof nobody_wrestles_twice(card, index)
+    has_top_billing = card.has_top_billing(index, week)
+    reactions.push(@watch_bout(bout, Stage { week, attendance, has_top_billing }))
+  }
+
+  reactions
 }
 
 fn Crowd.watch_bout(edit self, bout: Bout, stage: Stage) -> Reaction {
