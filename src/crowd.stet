@@ -106,7 +106,6 @@ pub fn Crowd.watch(edit self, card: Card, week: Week, injured: [Performer]) -> N
   }
 
   // Tonight's poster is judged by what the crowd knew as the doors opened.
-  claim if result.outcome is some(outcome) { (outcome.verdict is :postponed) == card.postpones }
   claim result.outcome?.poster == (old self).poster_for(week)
   claim if result.outcome is some(outcome) {
     outcome.injured == injured

@@ -13,7 +13,6 @@ const fans_lost_per_postponement = 2
 pub data Poster { pair: Pair, week: Week, notice: Int } where 1 <= notice < week
 
 pub spec fn has_one_a_week(posters: [Poster]) -> Bool {
-  opaque
   every week: Int { posters.count(poster => poster.week == week) <= 1 }
 }
 
@@ -39,7 +38,6 @@ pub data Outcome {
 // A kept promise draws the heat of the wrongs that it used, times the weeks of notice, over four,
 // and at most 60. A stand-in draws half of that.
 pub spec fn Outcome.due_extra(self) -> Int {
-  opaque
   heat = @sold.sum(wrong => wrong.due_heat(@poster.week))
   full = min(heat * @poster.notice / 4, 60)
   match @verdict {

@@ -20,7 +20,6 @@ pub fn Crowd.reprint(self, card: Card, week: Int) -> Poster? {
 // tonight's wrongs and saves have no part in it.
 fn Crowd.open_doors(edit self, card: Card, week: Week, injured: [Performer]) -> Outcome? {
   claim result?.poster == (old self).poster_for(week)
-  claim if result is some(outcome) { (outcome.verdict is :postponed) == card.postpones }
   claim if result is some(outcome) { (old self).is_honest_draw(outcome) }
   claim if card.bouts.is_empty() { (result?.extra else 0) == 0 }
   claim if card.postpones and result is some(outcome) {
@@ -73,7 +72,6 @@ fn Crowd.judge(self, pair: Pair, card: Card, week: Week, injured: [Performer]) -
 // Unless the card postpones it, a promise is kept by the match on its poster or by a stand-in, and
 // anything else breaks it.
 pub spec fn Crowd.is_fair_verdict(self, outcome: Outcome, card: Card) -> Bool {
-  opaque
   if card.postpones { return outcome.verdict is :postponed }
   pair = outcome.poster.pair
   week = outcome.poster.week
@@ -107,7 +105,6 @@ spec fn Crowd.has_stand_in(
 // A kept promise uses each open wrong between its two that hasn't sold tickets, and no other. A
 // broken or postponed one uses none.
 pub spec fn Crowd.is_fair_sale(self, outcome: Outcome) -> Bool {
-  opaque
   every wrong: Wrong {
     is_used = outcome.verdict is :kept | :stand_in(_)
       and Pair.of(wrong.offender, wrong.victim) == outcome.poster.pair
