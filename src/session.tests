@@ -1,21 +1,31 @@
-import random
 import ./card { Bout, Finish }
 import ./cast { Pair, Performer }
-import ./layout { dollars }
-import ./memory { total_heat }
 import ./poster { Poster }
 
-// Types each line, and returns the answer to the last.
-fn Session.play(edit self, lines: Str) -> Text {
+// A session, as the tests play it.
+pub type Game { session: Session }
+
+pub fn Game.new(seed: Int) -> Game { Game { session: Session.new(seed) } }
+
+pub fn Game.season(self) -> read Season { @session.season }
+
+pub fn Game.is_over(self) -> Bool { @session.is_over }
+
+// Types each of the lines, which semicolons separate, and returns the answer to the last.
+pub fn Game.play(edit self, lines: Str) -> Text {
   var last = ""
-  for line in lines.split(';') { last = @answer(line) }
+  for line in lines.split(';') { last = @session.answer(line) }
   last
 }
 
-fn last_answer(lines: Str) -> Text {
-  var game = Session.new(1)
+pub fn last_answer(lines: Str) -> Text {
+  var game = Game.new(1)
   game.play(lines)
 }
+
+// Books Sal's betrayal of Dot, up to the bell of week 2. It's ripe in week 6, and forgotten after
+// week 8.
+pub const betrayal = "rex beats dot; sal saves dot; bell; dot beats pip; sal attacks dot"
 
 test "each booking shows the card" {
   expect last_answer("rex beats dot; sal squashes pip; main 1") == """
@@ -33,7 +43,7 @@ expect last_answer("bell") == "There's no show yet. Book a match, or skip the we
 expect last_answer("rex beats dot; skip") == "You have matches booked. Cut them first."
 
 test "a show prints its action and its gate, and clears the card" {
-  var game = Session.new(1)
+  var game = Game.new(1)
   answer = game.play("rex beats dot; bell")
   expect answer.contains("MAIN EVENT: Dot Postal vs. Rex Platinum")
   expect answer.contains("Rex has just enough left for the Repossession, and Dot stays down.")
@@ -42,14 +52,14 @@ test "a show prints its action and its gate, and clears the card" {
 }
 
 test "a dark hall still owes rent, and the season ends after twelve Sundays" {
-  var game = Session.new(1)
+  var game = Game.new(1)
   for _ in 0..11 { _ = game.play("skip") }
-  expect not game.is_over
-  expect game.play("skip").contains("The roof fund stands at -$2,400.") and game.is_over
+  expect not game.is_over()
+  expect game.play("skip").contains("The roof fund stands at -$2,400.") and game.is_over()
 }
 
 test "the talk of the town follows each show, until it goes stale" {
-  var game = Session.new(1)
+  var game = Game.new(1)
   expect game.play("rex cheats dot; bell").contains("Dot wants Rex: heat 8 this Sunday")
   expect game.play("skip; feuds").contains("RIPE NOW")
   expect game.play("skip; skip; skip").contains("Rex cheated Dot in week 1. Nobody cares any more.")
@@ -57,7 +67,7 @@ test "the talk of the town follows each show, until it goes stale" {
 }
 
 test "a save sets up a betrayal" {
-  var game = Session.new(1)
+  var game = Game.new(1)
   expect game.play("rex beats dot; sal saves dot").contains("Run-in: Sal saves Dot")
   expect game.play("bell; roster").contains("Allies in the ring: Dot & Sal")
   night = game.play("dot beats pip; sal attacks dot; bell")
@@ -78,18 +88,18 @@ test "a refusal to be cheated suggests no gentler finish" {
 }
 
 test "a refusal suggests a gentler finish just when one costs less" {
-  var game = Session.new(1)
+  var game = Game.new(1)
   bout = Bout { winner: :dot, loser: :rex, finish: each(Finish.all) }
   answer = game.play("dot cheats rex; bell; dot {bout.finish.verb} rex")
   costs = Finish.all.map(
-    finish => game.season.backstage.sting(Bout { ..bout, finish }, game.season.crowd)
+    finish => game.season().backstage.sting(Bout { ..bout, finish }, game.season().crowd)
   )
   expect answer.starts_with("Rex refuses.")
   expect answer.contains("gentler finish") == costs.any(cost => cost < costs[Int(bout.finish)])
 }
 
 test "a tape starts a feud only once it's played, and can't be played again" {
-  var game = Session.new(1)
+  var game = Game.new(1)
   expect game.play("secrets").contains("1. Otis filling June's boots with oatmeal")
   expect game.play("june beats otis; reveal 1; cut reveal; bell").contains("Nobody has a score")
   expect game.play("rex beats dot; reveal 0").starts_with("No tape has that number.")
@@ -111,8 +121,8 @@ test "the card counts the wrong on tonight's tape" {
 }
 
 fn try_first_steps(seed: Int) {
-  var game = Session.new(seed)
-  night = game.play(help.first_steps(game.season.backstage.friends).lines()[1..].join(";"))
+  var game = Game.new(seed)
+  night = game.play(help.first_steps(game.season().backstage.friends).lines()[1..].join(";"))
   expect night.contains("cheated Dot in week 1.") and night.contains("ambushed Dot in week 1.")
 }
 
@@ -128,7 +138,7 @@ expect last_answer("help").contains(each("promise dot sal 6", "cut promise", "po
 expect last_answer("help").contains(each("  postpone ", "cut postpone"))
 
 test "an injury is announced, listed for the week and kept off the card" {
-  var game = Session.new(1)
+  var game = Game.new(1)
   _ = game.play("rex cheats dot; vic beats pip; mona cheats otis; june attacks otis; bell")
   night = game.play("dot beats pip; rex beats vic; june beats otis; bell")
   expect night.contains("INJURY: Otis has a bad knee, and is out for 2 Sundays.")
@@ -144,15 +154,15 @@ test "an injury is announced, listed for the week and kept off the card" {
 expect last_answer("skip;".repeat(10) + "skip").ends_with("every match pays like a main event.")
 
 test "any line gets an answer" (lines: List<Text>) {
-  var game = Session.new(1)
+  var session = Session.new(1)
   for line in lines {
-    if not game.is_over { expect not game.answer(line).is_empty() }
+    if not session.is_over { expect not session.answer(line).is_empty() }
   }
 }
 
 test "the revenge in README.md is marked, announced and paid for as it says" {
-  var game = Session.new(1)
-  _ = game.play("rex beats dot; sal saves dot; bell; dot beats pip; sal attacks dot; bell")
+  var game = Game.new(1)
+  _ = game.play("{betrayal}; bell")
   _ = game.play("sal beats vic; bell; sal beats otis; bell; mona beats june; bell")
   expect game.play("dot squashes sal").contains("Revenge, at heat 60")
   expect game.play("bell").lines()[..12] == [
@@ -172,7 +182,7 @@ test "the revenge in README.md is marked, announced and paid for as it says" {
 }
 
 test "the commentary tells of broken alliances, a spurned save and an overbooked night" {
-  var game = Session.new(1)
+  var game = Game.new(1)
   _ = game.play("otis beats pip; june saves otis; bell; dot beats pip; sal saves dot; bell")
   night = game.play("sal cheats dot; reveal 1; rex beats otis; june saves otis; bell")
   expect night.contains("boots with oatmeal! BETRAYAL! And they were supposed to be allies!")
@@ -186,8 +196,8 @@ test "the commentary tells of broken alliances, a spurned save and an overbooked
 test "an exposure is announced just when it ends a feud" {
   var exposures = 0
   for seed in 0..40 {
-    var game = Session.new(seed)
-    pair = game.season.backstage.friends[0]
+    var game = Game.new(seed)
+    pair = game.season().backstage.friends[0]
     night = game.play("{pair.first.name} cheats {pair.second.name}; bell")
     is_exposed =
       night.contains("EXPOSED: {pair.first.first_name()} and {pair.second.first_name()} ")
@@ -219,96 +229,8 @@ test "a line that's turned down says why, and the season goes on as if it was ne
 
 expect last_answer("reveal 1") == "Nobody comes just for a tape. Book a match first."
 
-// Types a match and one more change to the card. The match is often between two with a history.
-fn Session.book_at_random(edit self, edit rng: random.Rng) {
-  names = rng.sample(Performer.all, 3)
-  var rivals: List<(Performer, Performer)> = [(names[0], names[1])]
-  rivals += @season.backstage.tapes.map(tape => (tape.victim, tape.offender))
-  rivals += @season.crowd.memory.open.map(wrong => (wrong.victim, wrong.offender))
-  rivals += @season.crowd.posters.map(poster => (poster.pair.first, poster.pair.second))
-  (winner, loser) = rivals[rng.below(rivals.size)]
-  finish = ["beats", "cheats", "squashes"][rng.below(3)]
-  number = rng.between(1, 3)
-  changes: List<Text> = [
-    "{names[2].name} attacks {winner.name}",
-    "{names[2].name} saves {loser.name}",
-    "reveal {number}",
-    "main {number}",
-    "cut {number}",
-    "promise {winner.name} {loser.name} {@season.week + number}",
-    "postpone",
-  ]
-
-  _ = @play("{winner.name} {finish} {loser.name}; {changes[rng.below(changes.size)]}")
-}
-
-// Reads each match's heat from a printed card. It's 0 for one that isn't marked as revenge.
-fn promised_heats(board: Str) -> List<Int> {
-  var heats = List<Int>()
-  for line in board.lines() {
-    match line.words().list() {
-      ["1." | "2." | "3.", ..] => heats.push(0)
-      ["Revenge,", "at", "heat", heat] =>
-        heats[heats.size - 1] = heat.to_int() else panic("a heat is a number")
-      else => {}
-    }
-  }
-
-  heats
-}
-
-test "each match settles just the heat that the card promised" (seed: Int) {
-  var game = Session.new(seed), rng = random.stream(seed, 1)
-  while not game.season.is_over() {
-    for _ in 0..rng.below(8) { game.book_at_random(edit rng) }
-    promised = promised_heats(game.play("card"))
-    night = game.season.ring_bell().night
-    expect promised == night.reactions.map(reaction => total_heat(reaction.settled, night.week))
-  }
-}
-
-test "every payoff, injury and exposure in a season is printed, with the money" (seed: Int) {
-  var game = Session.new(seed), rng = random.stream(seed, 1)
-  while not game.is_over {
-    for _ in 0..rng.below(8) { game.book_at_random(edit rng) }
-    _ = game.play("roster; secrets; feuds")
-    var twin = copy game.season
-    report = twin.ring_bell()
-    takings = twin.fund - game.season.fund
-    answer = game.play(if game.season.card.bouts.is_empty() { "skip" } else { "bell" })
-    text = answer.words().list().join(" ")
-
-    payoffs = report.night.reactions.filter(reaction => reaction.bonus > 0)
-    expect text.count("REVENGE!") == payoffs.size
-    expect payoffs.all(payoff => text.contains("comes back with {dollars(payoff.bonus)}."))
-    expect text.contains("Tickets {dollars(5 * report.night.attendance)} ")
-    expect text.contains("Revenge bonus {dollars(payoffs.sum(payoff => payoff.bonus))} ")
-    expect text.contains("For the roof {dollars(takings)} ")
-    if game.is_over {
-      expect text.contains("stands at {dollars(twin.fund)}.")
-    } else {
-      expect text.contains("Roof fund: {dollars(twin.fund)} ")
-      expect text.count("INJURY:") == report.aftermath.injuries.size
-      expect text.count("EXPOSED:") == report.exposed.size
-    }
-  }
-}
-
-test "a card ends with the head count and the money that the bell then gives" (seed: Int) {
-  var game = Session.new(seed), rng = random.stream(seed, 1)
-  while not game.season.is_over() {
-    for _ in 0..rng.below(8) { game.book_at_random(edit rng) }
-    board = game.play("card")
-    fund = game.season.fund
-    night = game.season.ring_bell().night
-    if night.reactions.is_empty() { continue }
-    takings = dollars(game.season.fund - fund)
-    expect board.ends_with("\nExpect {night.attendance} people, and {takings} for the roof.\n")
-  }
-}
-
 test "a second promise replaces the first, and its poster goes up at the bell for $40" {
-  var game = Session.new(1)
+  var game = Game.new(1)
   expect game.play("vic beats pip; promise dot sal 5; promise rex mona 3") == """
     Sunday's card
       1. Vic Voltage beats Pip the Kid (main event)
@@ -317,11 +239,11 @@ test "a second promise replaces the first, and its poster goes up at the bell fo
 
     """
 
-  expect game.season.crowd.posters.is_empty()
+  expect game.season().crowd.posters.is_empty()
   night = game.play("bell")
   expect night.contains("ANNOUNCED: Mona Molar vs. Rex Platinum, in week 3!")
   expect night.contains("Rent and pay   -$300")
-  expect game.season.crowd.posters == [Poster { pair: Pair.of(:rex, :mona), week: 3, notice: 2 }]
+  expect game.season().crowd.posters == [Poster { pair: Pair.of(:rex, :mona), week: 3, notice: 2 }]
   expect game.play("june beats otis; promise dot sal 3")
     == "Week 3 already has a poster: Mona Molar vs. Rex Platinum."
 }
@@ -364,8 +286,8 @@ test "a promise is no surprise" {
 
 // Dot is out for weeks 3 and 4, and is promised to Rex for week 3. Vic is her ally in the ring, and
 // June is her real friend.
-fn game_with_dot_injured() -> Session {
-  var game = Session.new(11)
+fn game_with_dot_injured() -> Game {
+  var game = Game.new(11)
   _ = game.play("rex cheats dot; vic saves dot; promise dot rex 3; bell")
   expect game.play("dot beats pip; rex attacks dot; bell").contains("is out for 2 Sundays.")
   game
@@ -379,9 +301,9 @@ test "someone who's injured can only be promised for a week when they'll be back
 }
 
 // It's week 6. Sal's betrayal of Dot is ripe, and their match has been promised since week 2.
-fn game_on_the_promised_night() -> Session {
-  var game = Session.new(1)
-  _ = game.play("rex beats dot; sal saves dot; bell; dot beats pip; sal attacks dot")
+fn game_on_the_promised_night() -> Game {
+  var game = Game.new(1)
+  _ = game.play(betrayal)
   expect game.play("promise dot sal 6; bell").contains("Rent and pay   -$320")
   _ = game.play("sal beats vic; bell; sal beats otis; bell; mona beats june; bell")
   game
@@ -392,7 +314,7 @@ test "a promise is kept by the main event, with any winner and finish" {
   main_event = each("dot beats sal", "dot squashes sal", "sal beats dot", "sal cheats dot")
   expect game.play("vic beats pip; {main_event}").contains("The promise would be kept")
   expect game.play("bell").contains("PROMISE KEPT: Dot Postal vs. Sal Salami")
-  expect game.season.crowd.posters.is_empty()
+  expect game.season().crowd.posters.is_empty()
 }
 
 test "a promise is broken by putting the match on the undercard" {
@@ -426,7 +348,7 @@ test "a broken promise costs only the regulars above the last 20" {
     (9, "0 regulars", "Only the diehards are left"),
   )
 
-  var game = Session.new(1)
+  var game = Game.new(1)
   _ = game.play(
     "skip;".repeat(dark_weeks) + "vic beats pip; promise dot sal {dark_weeks + 2}; bell"
   )
@@ -447,7 +369,7 @@ expect last_answer("vic beats pip; promise dot rex 2; bell; dot beats rex")
   .starts_with("Rex refuses.")
 
 test "settling the feud early doesn't release the promoter" {
-  var game = Session.new(1)
+  var game = Game.new(1)
   _ = game.play("vic beats pip; reveal 1; promise june otis 3; bell; june beats otis; bell")
   expect game.play("rex beats dot; bell").contains("It costs you 10 regulars.")
 }
@@ -476,7 +398,7 @@ test "a kept promise draws extra people, who buy tickets and pay into the hat" {
 }
 
 test "a wrong that stays open earns its bonus, but adds nothing to a later poster" {
-  var game = Session.new(1)
+  var game = Game.new(1)
   _ = game.play("vic beats pip; reveal 1; promise june otis 2; bell")
   second = game.play("otis cheats june; promise june otis 4; bell")
   expect second.contains("brought in 7 extra people.") and second.contains("83 people find")
@@ -493,16 +415,15 @@ test "tonight's tape is too late to sell tickets" {
 }
 
 test "a broken promise leaves its wrongs for a later poster" {
-  var game = Session.new(1)
+  var game = Game.new(1)
   _ = game.play("vic beats pip; reveal 1; promise june otis 2; bell")
   expect game.play("rex beats dot; promise june otis 3; bell").contains("PROMISE BROKEN")
   expect game.play("june beats otis; bell").contains("brought in 5 extra people.")
 }
 
 test "a poster draws at most 60, and uses the wrongs above that too" {
-  var game = Session.new(1)
-  _ = game.play("rex beats dot; sal saves dot; bell")
-  _ = game.play("dot beats pip; sal attacks dot; promise dot sal 6; bell")
+  var game = Game.new(1)
+  _ = game.play("{betrayal}; promise dot sal 6; bell")
   _ = game.play("dot beats otis; sal attacks dot; promise dot sal 7; bell; skip; skip")
   expect game.play("feuds").contains("heat 90 this Sunday")
   expect game.play("sal beats dot; bell").contains("brought in 60 extra people.")
@@ -511,7 +432,7 @@ test "a poster draws at most 60, and uses the wrongs above that too" {
 }
 
 test "any match of the finale keeps a promise" {
-  var game = Session.new(1)
+  var game = Game.new(1)
   _ = game.play("skip;".repeat(7) + "dot beats pip; sal attacks dot; bell")
   _ = game.play("dot beats otis; sal attacks dot; promise dot sal 12; bell; skip; skip")
   night = game.play("dot beats sal; vic beats pip; bell")
@@ -529,7 +450,7 @@ test "an injured performer's ally can stand in for half of the draw, but settles
   )
   expect night.contains("86 people find") and not night.contains("REVENGE")
   expect night.contains("Regulars: 47.") and night.contains("Dot wants Rex")
-  expect game.season.crowd.memory.unsold(Pair.of(:dot, :rex)).is_empty()
+  expect game.season().crowd.memory.unsold(Pair.of(:dot, :rex)).is_empty()
 }
 
 test "a stand-in needs top billing, and to be an ally already" {
@@ -544,7 +465,7 @@ test "nobody stands in for someone who's fit" {
 }
 
 test "an exposure takes down even that night's new poster, at no further cost" {
-  var game = Session.new(11)
+  var game = Game.new(11)
   night = game.play("dot cheats june; promise dot june 3; bell")
   expect night.contains("EXPOSED: Dot and June") and night.contains("Regulars: 46.")
   expect night.contains("The poster for week 3 comes down: Dot Postal vs. June Bug.")
@@ -554,7 +475,7 @@ test "an exposure takes down even that night's new poster, at no further cost" {
 }
 
 test "the posters are listed by week, with what each would draw, and head each week" {
-  var game = Session.new(1)
+  var game = Game.new(1)
   _ = game.play("rex cheats dot; promise dot rex 5; bell; vic beats pip; promise sal mona 6; bell")
   night = game.play("june beats otis; promise dot rex 4; bell")
   list = """
@@ -569,38 +490,6 @@ test "the posters are listed by week, with what each would draw, and head each w
   expect game.play("posters") == list and night.ends_with(".\n{list}")
   expect game.play("rex beats dot; bell")
     .contains("Week 5: Dot Postal vs. Rex Platinum, 0 extra people\n  Week 6:")
-}
-
-test "each poster that's announced is seen to end once, as the card foretold" (seed: Int) {
-  var game = Session.new(seed), rng = random.stream(seed, 1), up = 0
-  while not game.is_over {
-    for _ in 0..rng.below(8) { game.book_at_random(edit rng) }
-    list = game.play("posters")
-    expect list.count("  Week ") == up
-    board = game.play("card")
-    var twin = copy game.season
-    night = twin.ring_bell().night
-    show = game.play(if night.reactions.is_empty() { "skip" } else { "bell" })
-    up += show.count("ANNOUNCED") - show.count("PROMISE ") - show.count(" comes down: ")
-    expect board.contains("Announce:") == show.contains("ANNOUNCED")
-    expect board.contains("would be kept") == show.contains("PROMISE KEPT")
-    expect board.contains("would be BROKEN") == show.contains("PROMISE BROKEN")
-    expect board.contains("would be postponed") == show.contains("POSTPONED")
-    outcome = night.outcome else continue
-    if outcome.verdict is :broken | :postponed {
-      expect board.contains("cost {night.walkouts} regular")
-    } else {
-      expect board.contains("draw {outcome.extra} extra")
-        and show.contains("in {outcome.extra} extra")
-    }
-
-    if outcome.verdict is :kept {
-      line = list.lines().first_where(each => each.starts_with("  Week {night.week}:")) else ""
-      expect line.contains(", {outcome.extra} extra")
-    }
-  }
-
-  expect up == 0
 }
 
 test "a postponed poster moves to next Sunday, and goes by that night's heat and its old notice" {
@@ -631,7 +520,7 @@ test "a postponed promise isn't kept by tonight's main event, and can be broken 
   sixth = game.play("dot squashes sal; postpone; bell")
   expect sixth.contains("75 people find") and sixth.contains("The hat comes back with $337.")
   expect sixth.contains("Regulars: 49.") and sixth.contains("INJURY: Sal")
-  expect not sixth.contains("PROMISE") and game.season.crowd.memory.sold.is_empty()
+  expect not sixth.contains("PROMISE") and game.season().crowd.memory.sold.is_empty()
   seventh = game.play("vic beats pip; bell")
   expect seventh.contains("PROMISE BROKEN") and seventh.contains("Regulars: 40.")
 }
@@ -652,14 +541,14 @@ test "a show can postpone one match and promise another, and an ally can stand i
   var game = game_with_dot_injured()
   both = each("postpone; promise sal pip 6", "promise sal pip 6; postpone")
   expect game.play("mona beats otis; {both}; bell").contains("Rent and pay   -$340")
-  expect game.season.crowd.posters.map(poster => poster.week) == [4, 6]
+  expect game.season().crowd.posters.map(poster => poster.week) == [4, 6]
   fourth = game.play("vic beats rex; bell")
   expect fourth.contains("Vic stands in. The poster brought in 7 extra people.")
   expect fourth.contains("80 people find") and fourth.contains("Regulars: 41.")
 }
 
 test "a wrong that's shown on the night of a postponement sells tickets for the new week" {
-  var game = Session.new(1)
+  var game = Game.new(1)
   _ = game.play("vic beats pip; promise june otis 2; bell")
   second = game.play("rex beats dot; reveal 1; postpone; bell")
   expect second.contains("90 people find") and second.contains("Regulars: 49.")
@@ -669,7 +558,7 @@ test "a wrong that's shown on the night of a postponement sells tickets for the 
 }
 
 test "an exposure takes down a poster on the night that it's postponed" {
-  var game = Session.new(1)
+  var game = Game.new(1)
   second = game.play("mona cheats sal; promise mona sal 2; bell; dot cheats june; postpone; bell")
   expect second.contains("EXPOSED: Mona and Sal")
     and second.contains("poster for week 3 comes down")
@@ -680,7 +569,7 @@ test "an exposure takes down a poster on the night that it's postponed" {
 }
 
 test "a postponement needs a poster and a match, and goes when it's cut, or when every match is" {
-  var game = Session.new(1)
+  var game = Game.new(1)
   expect game.play("vic beats pip; promise june otis 2; postpone")
     == "There's no poster for tonight."
   expect game.play("cut postpone") == "There's no postponement on the card."
@@ -721,15 +610,15 @@ test "a postponement never gives a week two posters, or outlasts the season" {
 }
 
 test "a postponement is no surprise" {
-  var game = Session.new(1), twin = Session.new(1)
+  var game = Game.new(1), twin = Game.new(1)
   card = "rex beats dot; sal saves dot; reveal 1"
   _ = game.play("vic beats pip; promise june otis 2; bell; {card}; postpone; bell")
   _ = twin.play("vic beats pip; bell; {card}; bell")
-  expect game.season.crowd.regulars == twin.season.crowd.regulars - 2
+  expect game.season().crowd.regulars == twin.season().crowd.regulars - 2
 }
 
 test "a postponement costs only the regulars above the last 20, and can reach the finale" {
-  var game = Session.new(1)
+  var game = Game.new(1)
   _ = game.play("skip;".repeat(9) + "vic beats pip; promise dot sal 11; bell")
   expect game.play("rex beats pip; postpone").contains("postponed to week 12, and cost 0 regulars.")
   night = game.play("bell")
@@ -737,19 +626,16 @@ test "a postponement costs only the regulars above the last 20, and can reach th
   expect game.play("dot beats sal; june beats otis; bell").contains("PROMISE KEPT")
 }
 
-// It's week 3, and Sal has just betrayed Dot. That's ripe in week 6, and forgotten after week 8.
-const betrayal = "rex beats dot; sal saves dot; bell; dot beats pip; sal attacks dot; bell"
-
 // Plays on to the end of a show, and checks a line of the list that follows it, and of `feuds`.
-fn Session.expect_talk(edit self, lines: Str, talk: Str) {
+fn Game.expect_talk(edit self, lines: Str, talk: Str) {
   expect @play(lines).contains("\n  {talk}\n")
   expect @play("feuds").contains("\n  {talk}\n")
 }
 
 test "a feud that has cooled is going stale, even if its hottest wrong was just forgotten" {
-  var game = Session.new(1)
+  var game = Game.new(1)
   game.expect_talk(
-    "{betrayal}; skip; skip; skip; skip; sal cheats dot; bell; skip",
+    "{betrayal}; bell; skip; skip; skip; skip; sal cheats dot; bell; skip",
     "Dot wants Sal: heat 20 this Sunday, and going stale.",
   )
   night = game.play("dot beats sal; bell")
@@ -758,7 +644,7 @@ test "a feud that has cooled is going stale, even if its hottest wrong was just 
 }
 
 test "a feud that's one point cooler isn't ripe again" {
-  var game = Session.new(1)
+  var game = Game.new(1)
   game.expect_talk(
     "rex cheats dot; bell; skip; rex cheats dot; bell; rex cheats dot; bell",
     "Dot wants Rex: heat 34 this Sunday, RIPE NOW.",
@@ -767,16 +653,16 @@ test "a feud that's one point cooler isn't ripe again" {
 }
 
 test "a feud that's just as hot as last Sunday is going stale" {
-  var game = Session.new(1)
+  var game = Game.new(1)
   game.expect_talk(
-    "{betrayal}; skip; sal cheats dot; bell; skip; dot beats vic; sal attacks dot; bell; sal cheats dot; bell",
+    "{betrayal}; bell; skip; sal cheats dot; bell; skip; dot beats vic; sal attacks dot; bell; sal cheats dot; bell",
     "Dot wants Sal: heat 50 this Sunday, and going stale.",
   )
   game.expect_talk("skip", "Dot wants Sal: heat 50 this Sunday, and going stale.")
 }
 
 test "a feud that loses a wrong is still ripe if it's hotter" {
-  var game = Session.new(1)
+  var game = Game.new(1)
   game.expect_talk(
     "rex cheats dot; bell; skip; dot beats pip; rex attacks dot; bell; skip",
     "Dot wants Rex: heat 22 this Sunday, building to 30 in week 6.",
@@ -785,18 +671,18 @@ test "a feud that loses a wrong is still ripe if it's hotter" {
 }
 
 test "a wrong that was avenged is no part of last Sunday's heat" {
-  var game = Session.new(1)
+  var game = Game.new(1)
   game.expect_talk(
-    "{betrayal}; skip; skip; skip; dot beats sal; bell; sal cheats dot; bell",
+    "{betrayal}; bell; skip; skip; skip; dot beats sal; bell; sal cheats dot; bell",
     "Dot wants Sal: heat 8 this Sunday, building to 20 in week 9.",
   )
   game.expect_talk("skip", "Dot wants Sal: heat 20 this Sunday, RIPE NOW.")
 }
 
 test "a forgotten wrong is no part of the feud that goes the other way" {
-  var game = Session.new(1)
+  var game = Game.new(1)
   game.expect_talk(
-    "{betrayal}; skip; skip; skip; skip; dot cheats sal; bell",
+    "{betrayal}; bell; skip; skip; skip; skip; dot cheats sal; bell",
     "Dot wants Sal: heat 20 this Sunday, and it's the last chance.",
   )
   expect game.play("feuds").contains("Sal wants Dot: heat 8 this Sunday")
@@ -816,8 +702,8 @@ test "the cheer for a small revenge says whether it came early, on time or late"
 }
 
 test "revenge at a heat of 90 gets the biggest cheer" {
-  var game = Session.new(1)
-  _ = game.play("{betrayal}; dot beats otis; sal attacks dot; bell; skip; skip")
+  var game = Game.new(1)
+  _ = game.play("{betrayal}; bell; dot beats otis; sal attacks dot; bell; skip; skip")
   expect game.play("dot beats sal").contains("Revenge, at heat 90\n")
   night = game.play("bell")
   expect night.contains("Grown adults weep.") and night.contains("The hat comes back with $324.")
@@ -825,14 +711,14 @@ test "revenge at a heat of 90 gets the biggest cheer" {
 }
 
 // Checks the Body column of this performer's row on the roster.
-fn Session.expect_body(edit self, who: Performer, body: Str) {
+fn Game.expect_body(edit self, who: Performer, body: Str) {
   expect @play("roster")
     .lines()
     .any(row => row.starts_with(who.ring_name) and row.contains("  {body}  "))
 }
 
 test "the roster shows wear building up with each beating, and easing with rest" {
-  var game = Session.new(1)
+  var game = Game.new(1)
   game.expect_body(:dot, "fresh")
   for (opponent, body) in [("pip", "fine"), ("otis", "sore"), ("vic", "battered")] {
     _ = game.play("dot beats {opponent}; sal attacks dot; bell")
@@ -844,7 +730,7 @@ test "the roster shows wear building up with each beating, and easing with rest"
 }
 
 test "a broken promise names both of its two if both are injured" {
-  var game = Session.new(4)
+  var game = Game.new(4)
   _ = game.play("rex squashes pip; sal attacks rex; promise rex pip 2; bell")
   game.expect_body(:pip, "OUT for 2")
   game.expect_body(:rex, "OUT for 3")
@@ -863,7 +749,7 @@ test "an exposure doesn't excuse a promise that was broken that night" {
 }
 
 test "friends who were exposed count as allies, and can start a new feud" {
-  var game = Session.new(11)
+  var game = Game.new(11)
   expect game.play("dot cheats june; bell").contains("EXPOSED: Dot and June")
   night = game.play("dot cheats june; bell")
   expect night.contains("BETRAYAL!")
@@ -872,15 +758,15 @@ test "friends who were exposed count as allies, and can start a new feud" {
 }
 
 test "no news follows the finale, even of a wrong that's forgotten" {
-  var game = Session.new(1)
+  var game = Game.new(1)
   finale = game.play("{"skip; ".repeat(7)}rex cheats dot; bell; skip; skip; skip; skip")
-  expect game.season.crowd.memory.forgotten.size == 1
+  expect game.season().crowd.memory.forgotten.size == 1
   expect not finale.contains("After the show") and not finale.contains("Nobody cares any more.")
   expect finale.contains("The roof fund stands at -$2,165.")
 }
 
 test "a word that can't be read is named in the answer" (seed: Int) {
-  var game = Session.new(seed)
+  var game = Game.new(seed)
   expect game.play("dot beats hulk")
     == "Nobody here is called hulk. The names are dot, june, mona, otis, pip, rex, sal, vic."
   expect game.play("cut two") == "That needs a number from the list, not two."
