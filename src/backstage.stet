@@ -22,11 +22,9 @@ pub type Backstage {
   pub readonly played: List<Tape> = [],
   rng: random.Rng,
 }
-  claim every pair: Pair { @friends.count(each => each == pair) <= 1 }
+  claim every pair: Pair { @friends.count_of(pair) <= 1 }
   // A tape is on the shelf or has been played, never both, and never twice.
-  claim every tape: Tape {
-    @tapes.count(each => each == tape) + @played.count(each => each == tape) <= 1
-  }
+  claim every tape: Tape { @tapes.count_of(tape) + @played.count_of(tape) <= 1 }
 
 // Why a performer can't or won't do what's written.
 pub type Refusal =
@@ -219,9 +217,7 @@ fn Backstage.catch_prank(edit self) -> Tape? {
 
 // Returns the feuding friends who are seen together this week.
 pub fn Backstage.spot_friends(edit self, crowd: Crowd) -> List<Pair> {
-  claim every pair: Pair {
-    result.count(each => each == pair) <= @friends.count(each => each == pair)
-  }
+  claim every pair: Pair { result.count_of(pair) <= @friends.count_of(pair) }
 
   claim every pair in result { crowd.memory.has_feud(pair) }
 

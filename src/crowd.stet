@@ -36,7 +36,7 @@ pub fn Crowd.watch(edit self, card: Card, week: Week, injured: [Performer]) -> N
   // The crowd comes to know of no wrong but those that are acted out or played on tape tonight.
   claim every wrong: Wrong {
     if wrong.week != week or not card.shows_wrong(wrong.offender, wrong.victim) {
-      @memory.seen.count(each => each == wrong) == (old @memory.seen).count(each => each == wrong)
+      @memory.seen.count_of(wrong) == (old @memory.seen).count_of(wrong)
     }
   }
 

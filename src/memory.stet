@@ -70,8 +70,7 @@ pub type Memory {
 }
   // Only a wrong that was seen can be avenged, and no more often than it was seen.
   claim every wrong: Wrong {
-    @open.count(each => each == wrong) + @avenged.count(each => each == wrong)
-      <= @seen.count(each => each == wrong)
+    @open.count_of(wrong) + @avenged.count_of(wrong) <= @seen.count_of(wrong)
   }
   // The same goes for selling tickets.
   claim every wrong: Wrong { @sold.count_of(wrong) <= @seen.count_of(wrong) }

@@ -238,7 +238,7 @@ pub fn Season.ring_bell(edit self) -> Report {
   // Only real friends are exposed, once in a night, and only if the show left their feud open.
   claim @backstage.friends == old @backstage.friends
   claim every pair in result.exposed {
-    @backstage.friends.has(pair) and result.exposed.count(each => each == pair) == 1
+    @backstage.friends.has(pair) and result.exposed.count_of(pair) == 1
   }
 
   claim every pair in result.exposed {
@@ -297,8 +297,7 @@ pub fn Season.ring_bell(edit self) -> Report {
   // Nothing but the show adds to the wrongs that were seen, or to those that were paid for.
   claim every wrong: Wrong {
     if not (old @card).shows_wrong(wrong.offender, wrong.victim) {
-      @crowd.memory.seen.count(each => each == wrong)
-        == (old @crowd.memory.seen).count(each => each == wrong)
+      @crowd.memory.seen.count_of(wrong) == (old @crowd.memory.seen).count_of(wrong)
     }
   }
 

@@ -74,7 +74,7 @@ fn Crowd.watch_bouts(edit self, card: Card, week: Week, attendance: Size) -> Lis
       == old @memory.avenged + reactions.flat_map(reaction => reaction.settled)
     invariant every wrong: Wrong {
       if wrong.week != week or not card.shows_wrong(wrong.offender, wrong.victim) {
-        @memory.seen.count(each => each == wrong) == (old @memory.seen).count(each => each == wrong)
+        @memory.seen.count_of(wrong) == (old @memory.seen).count_of(wrong)
       }
     }
 
@@ -133,7 +133,7 @@ fn Crowd.watch_bout(edit self, bout: Bout, stage: Stage) -> Reaction {
       + Int(bout.run_in is some(run_in) and run_in.deed is :attack)
   claim every wrong: Wrong {
     if wrong.week != stage.week or not bout.shows_wrong(wrong.offender, wrong.victim) {
-      @memory.seen.count(each => each == wrong) == (old @memory.seen).count(each => each == wrong)
+      @memory.seen.count_of(wrong) == (old @memory.seen).count_of(wrong)
     }
   }
 
