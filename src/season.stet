@@ -1,4 +1,6 @@
-// One game. Every change to it goes through the methods here.
+// One game. Every change to it is a booking, here, or the bell, in season/bell.
+part season/bell, season/bell_claims, season/bell_lemmas
+
 import ./backstage { Aftermath, Backstage }
 import ./calendar { Week, is_finale, last_week }
 import ./card { Bout, Card, Mistake, RunIn, listed }
@@ -8,10 +10,6 @@ import ./memory { Wrong }
 import ./poster { Poster, has_one_a_week, max_notice }
 
 pub const roof_price = 6000
-const rent = 200
-const match_fee = 30  // for each wrestler
-const run_in_fee = 20
-const poster_fee = 40  // to print one, or to reprint it
 
 // A change to Sunday's card.
 pub type Booking =
@@ -65,21 +63,6 @@ pub type Season {
       and @card.promise?.week != @week + 1
       and every poster in @crowd.posters { poster.week != @week + 1 }
   }
-
-// All that came of one Sunday.
-pub data Report {
-  night: Night,
-  costs: Int,
-  aftermath: Aftermath,
-  exposed: List<Pair>,       // the friendships that got out after the show
-  taken_down: List<Poster>,  // those friends' posters
-}
-
-// What the bell would bring, with the card as it stands.
-pub data Forecast {
-  night: Night,
-  takings: Int,  // the dollars for the roof, after rent and pay
-}
 
 pub fn Season.new(seed: Int) -> Season {
   // Every season starts with the same crowd, whatever its secrets are.
@@ -199,228 +182,4 @@ fn Season.check_postponement(self) {
   if is_finale(@week) { fail Mistake.no_next_week }
   if @crowd.poster_for(@week + 1) is some(other) { fail Mistake.week_taken(other) }
   if @card.promise is some(other) and other.week == @week + 1 { fail Mistake.week_on_card(other) }
-}
-
-// These are the only injuries that the crowd is told of. A postponement needs no excuse.
-fn Season.injured_on_poster(self) -> List<Performer> {
-  claim every who: Performer {
-    result.count_of(who) == Int(
-      @backstage.condition(who).sundays_out > 0
-        and not @card.postpones
-        and @crowd.poster_for(@week) is some(poster)
-        and (who == poster.pair.first or who == poster.pair.second)
-    )
-  }
-
-  if @card.postpones { return [] }
-  poster = @crowd.poster_for(@week) else return []
-  [poster.pair.first, poster.pair.second].filter(who => @backstage.condition(who).sundays_out > 0)
-}
-
-pub fn Season.forecast(self) -> Forecast {
-  require not @is_over()
-
-  night = seen_from_the_seats(@crowd, @card, @week, @injured_on_poster()).0
-  Forecast { night, takings: night.gate() - costs_of(@card) }
-}
-
-// Puts on the show, and moves to the next week. With an empty card, the hall stays dark.
-pub fn Season.ring_bell(edit self) -> Report {
-  require not @is_over()
-  claim @week == old @week + 1
-
-  // Nothing backstage has a part in the show, the gate or the crowd, but an injury to someone on
-  // tonight's poster, and the friendships that get out.
-  spec show = seen_from_the_seats(old @crowd, old @card, old @week, (old self).injured_on_poster())
-  claim result.night == show.0
-  claim identical(@crowd, after_hearing(show.1, result.exposed))
-
-  // Only real friends are exposed, once in a night, and only if the show left their feud open.
-  claim @backstage.friends == old @backstage.friends
-  claim every pair in result.exposed {
-    @backstage.friends.has(pair) and result.exposed.count_of(pair) == 1
-  }
-
-  claim every pair in result.exposed {
-    any wrong in show.1.memory.open { Pair.of(wrong.offender, wrong.victim) == pair }
-  }
-
-  // The fund gets the tickets and the bonuses, less the costs, and nothing else.
-  claim @fund == old @fund + result.night.gate() - result.costs
-  claim result.costs
-    == 200
-      + (old @card.bouts).sum(bout => if bout.run_in is none { 60 } else { 80 })
-      + (if old @card.promise is none { 0 } else { 40 })
-      + (if old @card.postpones { 40 } else { 0 })
-
-  // The head count and the money are just what the card forecast.
-  claim result.night == (old self).forecast().night
-  claim @fund == old @fund + (old self).forecast().takings
-
-  // Each poster that was up, or goes up tonight, stays up or comes down in just one way. It's kept,
-  // broken or postponed in its own week, or else taken down because its two were exposed. Just when
-  // it's postponed, its reprint goes up in its place.
-  spec reprint = (old @crowd).reprint(old @card, old @week)
-  claim (result.night.outcome?.verdict == :postponed) == old @card.postpones
-  claim every poster: Poster {
-    (old @crowd.posters).count_of(poster)
-        + Int(reprint == poster)
-        + Int(old @card.promise == poster)
-      == @crowd.posters.count_of(poster)
-        + Int(result.night.outcome?.poster == poster)
-        + result.taken_down.count_of(poster)
-  }
-
-  claim if result.night.outcome is some(outcome) { outcome.poster.week == old @week }
-  claim every poster in result.taken_down { result.exposed.has(poster.pair) }
-  claim every poster in @crowd.posters { not result.exposed.has(poster.pair) }
-
-  // Nobody extra comes but for a wrong that was seen before tonight, and has never sold a ticket.
-  claim @crowd.memory.sold == old @crowd.memory.sold + (result.night.outcome?.sold else [])
-  claim if result.night.outcome is some(outcome) { (old @crowd).is_honest_draw(outcome) }
-
-  // A postponed match is still promised, for the very next Sunday, unless its two were exposed.
-  claim if old @card.postpones and result.night.outcome is some(outcome) {
-    result.exposed.has(outcome.poster.pair) or any poster in @crowd.posters {
-      poster.pair == outcome.poster.pair
-        and poster.week == @week
-        and poster.notice == outcome.poster.notice
-    }
-  }
-
-  // Its poster sells no ticket tonight, so the hall has just the usual house.
-  claim if old @card.postpones {
-    result.night.attendance == (old @crowd).turnout(old @card)
-      and @crowd.memory.sold == old @crowd.memory.sold
-  }
-
-  // Nothing but the show adds to the wrongs that were seen, or to those that were paid for.
-  claim every wrong: Wrong {
-    if not (old @card).shows_wrong(wrong.offender, wrong.victim) {
-      @crowd.memory.seen.count_of(wrong) == (old @crowd.memory.seen).count_of(wrong)
-    }
-  }
-
-  claim @crowd.memory.seen.size == old @crowd.memory.seen.size + (old @card).wrong_count()
-  claim @crowd.memory.avenged
-    == old @crowd.memory.avenged + result.night.reactions.flat_map(reaction => reaction.settled)
-
-  // A stale wrong is never settled, and so pays nothing.
-  claim every reaction in result.night.reactions {
-    every wrong in reaction.settled { wrong.due_heat(old @week) > 0 }
-  }
-
-  // The tape that the crowd sees is the card's, and it's never been played before.
-  claim result.night.screening?.tape == old @card.tape
-  claim if result.night.screening is some(shown) { not (old @backstage.played).has(shown.tape) }
-  claim @backstage.played == old @backstage.played + listed(old @card.tape)
-
-  // A loss costs just the goodwill that it did when it was booked.
-  claim every bout in old @card.bouts {
-    @backstage.condition(bout.loser).goodwill
-      == (old @backstage).condition(bout.loser).goodwill - (old @backstage).sting(bout, old @crowd)
-  }
-
-  // Nobody is back from an injury any sooner, or later, than the promoter was told.
-  claim every injury in result.aftermath.injuries {
-    @backstage.condition(injury.who).sundays_out == injury.sundays_out
-  }
-
-  claim every who: Performer {
-    before = (old @backstage).condition(who).sundays_out
-    if before > 0 { @backstage.condition(who).sundays_out == before - 1 }
-  }
-
-  // Only those who wrestled are hurt, and the promoter is told of each one.
-  claim every injury in result.aftermath.injuries { (old @card).has_wrestler(injury.who) }
-  claim every who: Performer {
-    @backstage.condition(who).sundays_out <= (old @backstage).condition(who).sundays_out
-      or any injury in result.aftermath.injuries { injury.who == who }
-  }
-
-  injured = @injured_on_poster()  // This has to come before tonight's injuries and recoveries.
-  card = replace(edit @card, Card.new())
-  aftermath = @backstage.work(card, @crowd)
-  night = @crowd.watch(card, @week, injured)
-
-  prove every reaction in night.reactions {
-    every wrong in reaction.settled { wrong.due_heat(@week) > 0 }
-  }
-
-  // Since no week has two posters, the one that was judged is the only one that came down.
-  proof only_one_comes_down(old @crowd, @week)
-  prove every poster: Poster {
-    (old @crowd.posters).count_of(poster) + Int(reprint == poster) + Int(card.promise == poster)
-      == @crowd.posters.count_of(poster) + Int(night.outcome?.poster == poster)
-  }
-
-  proof still_one_a_week(old @crowd.posters, @week, reprint, card.promise)
-  prove has_one_a_week(@crowd.posters)
-
-  // Every poster that's up now is for two people and a later Sunday, and the reprint is among them.
-  prove every poster in @crowd.posters { poster.week - poster.notice <= @week < poster.week <= 12 }
-  prove every poster in @crowd.posters { poster.pair.first != poster.pair.second }
-  prove if reprint is some(moved) { @crowd.posters.has(moved) }
-
-  // The show leaves no stale wrong, and an exposure only takes wrongs off the list.
-  prove every wrong in @crowd.memory.open { wrong.due_heat(@week + 1) > 0 }
-  exposed = @backstage.spot_friends(@crowd)
-  proof one_a_week_without(@crowd.posters, exposed)
-  taken_down = @crowd.learn_of_friendships(exposed)
-  prove if reprint is some(moved) { exposed.has(moved.pair) or @crowd.posters.has(moved) }
-  report = Report { night, costs: costs_of(card), aftermath, exposed, taken_down }
-  @fund += night.gate() - report.costs
-  @week += 1
-  report
-}
-
-fn costs_of(card: Card) -> Int {
-  printing = poster_fee * (Int(card.promise is not none) + Int(card.postpones))
-  rent + 2 * match_fee * card.bouts.size + run_in_fee * card.run_in_count() + printing
-}
-
-// What this crowd makes of this card, and the crowd that goes home. It's given no secret.
-fn seen_from_the_seats(
-  take audience: Crowd,
-  card: Card,
-  week: Week,
-  injured: [Performer],
-) -> (Night, Crowd) {
-  night = audience.watch(card, week, injured)
-  (night, audience)
-}
-
-// This crowd, once it has heard of these friendships and of no other secret.
-fn after_hearing(take audience: Crowd, exposed: [Pair]) -> Crowd {
-  _ = audience.learn_of_friendships(exposed)
-  audience
-}
-
-proof fn only_one_comes_down(crowd: Crowd, week: Int) {
-  require crowd.posters.count(poster => poster.week == week) <= 1
-  claim every poster: Poster {
-    crowd.posters.count_of(poster)
-      == crowd.posters.filter(each => each.week != week).count_of(poster)
-        + Int(crowd.poster_for(week) == poster)
-  }
-}
-
-proof fn still_one_a_week(posters: [Poster], week: Int, reprint: Poster?, promise: Poster?) {
-  require has_one_a_week(posters)
-  require if reprint is some(moved) {
-    promise?.week != moved.week and every poster in posters { poster.week != moved.week }
-  }
-
-  require if promise is some(new) {
-    every poster in posters { poster.week != new.week }
-  }
-
-  claim has_one_a_week(
-    posters.filter(poster => poster.week != week) + listed(reprint) + listed(promise)
-  )
-}
-
-proof fn one_a_week_without(posters: [Poster], exposed: [Pair]) {
-  require has_one_a_week(posters)
-  claim has_one_a_week(posters.filter(poster => not exposed.has(poster.pair)))
 }
