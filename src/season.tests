@@ -17,13 +17,22 @@ data Grudge {
 
 data Promise { pair: Pair, week: Int, notice: Int }
 
-data Model {
-  friends: List<Pair>,
-  shelf: List<Tape>,
+// The model's own card.
+data Plan {
   bouts: List<Bout> = [],
   tape: Tape? = none,
   promise: Promise? = none,
   postpones: Bool = false,
+}
+
+// The head count of a show, and each bout's bonus.
+data House { heads: Int, bonuses: List<Int> }
+
+data Model {
+  friends: List<Pair>,
+  shelf: List<Tape>,
+  plan: Plan = Plan {},
+  fund: Int = 0,
   posters: List<Promise> = [],
   goodwill: Map<Performer, Int> = Map.of(Performer.all, who => (who, who.humility)),
   fame: Map<Performer, Int> = Map.of(Performer.all, who => (who, who.first_fame)),
@@ -77,7 +86,7 @@ fn Model.feuds_list(self, week: Int) -> List<Listing> {
   list.sorted_by(listing => -listing.heat)
 }
 
-fn Model.cost(self, bout: Bout) -> Int {
+fn Model.goodwill_cost(self, bout: Bout) -> Int {
   if @friends.has(Pair.of(bout.winner, bout.loser)) { return 0 }
   base = match bout.finish {
     :dirty => 1
@@ -89,34 +98,34 @@ fn Model.cost(self, bout: Bout) -> Int {
 }
 
 fn Model.allows(self, bout: Bout, week: Int) -> Bool {
-  names = @bouts.map(other => other.winner) + @bouts.map(other => other.loser)
-  @bouts.size < 3
+  names = @plan.bouts.map(other => other.winner) + @plan.bouts.map(other => other.loser)
+  @plan.bouts.size < 3
     and bout.winner != bout.loser
-    and @cost(bout) <= @goodwill[bout.loser]
+    and @goodwill_cost(bout) <= @goodwill[bout.loser]
     and [bout.winner, bout.loser].all(who => not names.has(who) and @back_in_week[who] <= week)
 }
 
 fn Model.allows_promise(self, pair: Pair, due: Int, week: Int) -> Bool {
-  not @bouts.is_empty()
+  not @plan.bouts.is_empty()
     and pair.first != pair.second
     and [1, 2, 3, 4].has(due - week)
     and due <= 12
     and @posters.all(poster => poster.week != due)
-    and not (@postpones and due == week + 1)
+    and not (@plan.postpones and due == week + 1)
     and [pair.first, pair.second].all(who => @back_in_week[who] <= due)
 }
 
 fn Model.allows_postponement(self, week: Int) -> Bool {
   weeks = @posters.map(poster => poster.week)
-  not @bouts.is_empty()
+  not @plan.bouts.is_empty()
     and weeks.has(week)
     and week < 12
     and not weeks.has(week + 1)
-    and @promise?.week != week + 1
+    and @plan.promise?.week != week + 1
 }
 
 fn Model.interrupt(edit self, run_in: RunIn) -> Bool {
-  for edit bout in @bouts {
+  for edit bout in @plan.bouts {
     wrestlers = [bout.winner, bout.loser]
     if wrestlers.has(run_in.target) and not wrestlers.has(run_in.intruder) {
       bout.run_in = run_in
@@ -130,33 +139,29 @@ fn Model.interrupt(edit self, run_in: RunIn) -> Bool {
 // Returns whether the booking is accepted.
 fn Model.book(edit self, booking: Booking, week: Int) -> Bool {
   match booking {
-    :bout(bout) if @allows(bout, week) => @bouts.push(bout)
+    :bout(bout) if @allows(bout, week) => @plan.bouts.push(bout)
     :run_in(run_in) if @back_in_week[run_in.intruder] <= week => return @interrupt(run_in)
-    :cut(number) if 1 <= number <= @bouts.size => @bouts = @bouts[..number - 1] + @bouts[number..]
-    :cut_run_in(number) if @bouts.get(number - 1)?.run_in is not none =>
-      @bouts[number - 1].run_in = none
-    :main_event(number) if 1 <= number <= @bouts.size =>
-      @bouts = @bouts[..number - 1] + @bouts[number..] + [@bouts[number - 1]]
-    :play_tape(number) if 1 <= number <= @shelf.size and not @bouts.is_empty() =>
-      @tape = @shelf[number - 1]
-    :cut_tape if @tape is not none => @tape = none
-    :promise(pair, due) if @allows_promise(pair, due, week) => @promise = Promise {
+    :cut(number) if 1 <= number <= @plan.bouts.size =>
+      @plan.bouts = @plan.bouts[..number - 1] + @plan.bouts[number..]
+    :cut_run_in(number) if @plan.bouts.get(number - 1)?.run_in is not none =>
+      @plan.bouts[number - 1].run_in = none
+    :main_event(number) if 1 <= number <= @plan.bouts.size =>
+      @plan.bouts = @plan.bouts[..number - 1] + @plan.bouts[number..] + [@plan.bouts[number - 1]]
+    :play_tape(number) if 1 <= number <= @shelf.size and not @plan.bouts.is_empty() =>
+      @plan.tape = @shelf[number - 1]
+    :cut_tape if @plan.tape is not none => @plan.tape = none
+    :promise(pair, due) if @allows_promise(pair, due, week) => @plan.promise = Promise {
       pair,
       week: due,
       notice: due - week,
     }
-    :cut_promise if @promise is not none => @promise = none
-    :postpone if @allows_postponement(week) => @postpones = true
-    :cut_postponement if @postpones => @postpones = false
+    :cut_promise if @plan.promise is not none => @plan.promise = none
+    :postpone if @allows_postponement(week) => @plan.postpones = true
+    :cut_postponement if @plan.postpones => @plan.postpones = false
     else => return false
   }
 
-  if @bouts.is_empty() {
-    @tape = none
-    @promise = none
-    @postpones = false
-  }
-
+  if @plan.bouts.is_empty() { @plan = Plan {} }
   true
 }
 
@@ -170,7 +175,7 @@ fn Model.wrong(edit self, offender: Performer, victim: Performer, week: Int, hea
 fn Model.update_goodwill(edit self, bouts: [Bout]) {
   var working = Set<Performer>()
   for bout in bouts {
-    @goodwill[bout.loser] -= @cost(bout)
+    @goodwill[bout.loser] -= @goodwill_cost(bout)
     @goodwill[bout.winner] = min(@goodwill[bout.winner] + 1, 6)
     working.extend([bout.winner, bout.loser])
     if bout.run_in is some(run_in) { working.add(run_in.intruder) }
@@ -234,15 +239,15 @@ fn Model.sell_tickets(edit self, poster: Promise) -> Int {
 }
 
 // Returns the extra people that tonight's poster draws, and the regulars who'll leave over it.
-fn Model.open_doors(edit self, week: Int) -> (Int, Int) {
+fn Model.open_doors(edit self, plan: Plan, week: Int) -> (Int, Int) {
   poster = @posters.first_where(each => each.week == week) else return (0, 0)
   @posters = @posters.filter(each => each != poster)
-  if replace(edit @postpones, false) {
+  if plan.postpones {
     @posters.push(Promise { ..poster, week: week + 1 })
     return (0, 2)
   }
 
-  billed = if week == 12 { @bouts[..] } else { @bouts.last_items(1) }
+  billed = if week == 12 { plan.bouts[..] } else { plan.bouts.last_items(1) }
   meetings = billed.map(bout => Pair.of(bout.winner, bout.loser))
   if meetings.has(poster.pair) { return (@sell_tickets(poster), 0) }
   for (out, fit) in [
@@ -261,11 +266,10 @@ fn Model.open_doors(edit self, week: Int) -> (Int, Int) {
 }
 
 // Returns each bout's bonus.
-fn Model.show(edit self, week: Int, heads: Int, let_down: Int) -> List<Int> {
-  bouts = replace(edit @bouts, [])
-  tape = @tape.take()
+fn Model.show(edit self, plan: Plan, week: Int, heads: Int, let_down: Int) -> List<Int> {
+  bouts = plan.bouts
   @update_goodwill(bouts)
-  if tape is some(played) {
+  if plan.tape is some(played) {
     @wrong(played.offender, played.victim, week, [7, 30, 20, 10])
     @shelf = @shelf.filter(other => other != played)
   }
@@ -279,15 +283,32 @@ fn Model.show(edit self, week: Int, heads: Int, let_down: Int) -> List<Int> {
     won += @meet(bout, week, heat)
   }
 
-  surprises = bouts.count(bout => bout.run_in is not none) + Int(tape is not none)
+  surprises = bouts.count(bout => bout.run_in is not none) + Int(plan.tape is not none)
   forgotten = @open_grudges(week).size - @open_grudges(week + 1).size
   won += [0, 2, 4, -3, -3][surprises] - 2 * forgotten
   @regulars = max(@regulars - @regulars / 7 + won, 20)
   @regulars = max(@regulars - let_down, 20)
-  if @promise.take() is some(promise) { @posters.push(promise) }
+  if plan.promise is some(promise) { @posters.push(promise) }
   bonuses
 }
 
+fn Plan.costs(self) -> Int {
+  pay = @bouts.sum(bout => if bout.run_in is none { 60 } else { 80 })
+  printing = if @promise is none { 0 } else { 40 }
+  reprinting = if @postpones { 40 } else { 0 }
+  200 + pay + printing + reprinting
+}
+
+fn Model.ring_bell(edit self, week: Int) -> House {
+  plan = replace(edit @plan, Plan {})
+  (extra, let_down) = @open_doors(plan, week)
+  heads = @heads(plan.bouts) + extra
+  bonuses = @show(plan, week, heads, let_down)
+  @fund += 5 * heads + bonuses.sum() - plan.costs()
+  House { heads, bonuses }
+}
+
+// Takes in the night's luck.
 fn Model.hear(edit self, report: Report) {
   if report.aftermath.new_tape is some(tape) { @shelf.push(tape) }
   for injury in report.aftermath.injuries {
@@ -329,7 +350,7 @@ fn Model.check(self, game: Season) {
   if not game.is_over() { expect printed_feuds(game) == @feuds_list(game.week) }
   expect game.crowd.posters.map(poster => Promise.of(poster)) == @posters
   expect game.card.bouts.is_empty() and game.backstage.tapes == @shelf
-  expect game.crowd.regulars == @regulars
+  expect game.fund == @fund and game.crowd.regulars == @regulars
   expect Set.of(game.crowd.allies) == @allies
   expect game.crowd.memory.open.map(wrong => (wrong.offender, wrong.victim, wrong.heat(game.week)))
     == @open_grudges(game.week).map(each => (each.offender, each.victim, each.heat(game.week)))
@@ -350,9 +371,9 @@ fn anyone(edit rng: random.Rng) -> Performer { Performer.all[rng.below(8)] }
 
 fn book_in_both(edit game: Season, edit model: Model, booking: Booking) {
   expect game.accepts(booking) == model.book(booking, game.week)
-  expect game.card.bouts == model.bouts and game.card.tape == model.tape
-  expect game.card.promise.map(poster => Promise.of(poster)) == model.promise
-  expect game.card.postpones == model.postpones
+  expect game.card.bouts == model.plan.bouts and game.card.tape == model.plan.tape
+  expect game.card.promise.map(poster => Promise.of(poster)) == model.plan.promise
+  expect game.card.postpones == model.plan.postpones
 }
 
 // The promise is often between two with a history, and sometimes for a week that's out of reach.
@@ -420,17 +441,10 @@ fn book_for_poster(edit game: Season, edit model: Model, edit rng: random.Rng) {
 }
 
 fn ring_in_both(edit game: Season, edit model: Model) -> Night {
-  before = copy game
+  house = model.ring_bell(game.week)
   report = game.ring_bell()
-  (extra, let_down) = model.open_doors(before.week)
-  heads = model.heads(model.bouts) + extra
-  expect report.night.attendance == heads
-  bonuses = model.show(before.week, heads, let_down)
-  expect report.night.reactions.map(reaction => reaction.bonus) == bonuses
-  pay = before.card.bouts.sum(bout => if bout.run_in is none { 60 } else { 80 })
-  printing = if before.card.promise is none { 0 } else { 40 }
-  reprinting = if before.card.postpones { 40 } else { 0 }
-  expect game.fund == before.fund + 5 * heads + bonuses.sum() - 200 - pay - printing - reprinting
+  expect report.night.attendance == house.heads
+  expect report.night.reactions.map(reaction => reaction.bonus) == house.bonuses
   model.hear(report)
   model.check(game)
   report.night
