@@ -1,12 +1,8 @@
-import ./card { Finish, RunIn }
+import ./card { Finish, RunIn, card_of }
 
 const dot_beats_rex = Bout { winner: :dot, loser: :rex, finish: :clean }
 
-fn Backstage.run(edit self, bouts: [Bout]) -> Aftermath {
-  var card = Card.new()
-  for bout in bouts { card.add(bout) }
-  @work(card, Crowd.new())
-}
+fn Backstage.run(edit self, bouts: [Bout]) -> Aftermath { @work(card_of(bouts), Crowd.new()) }
 
 test "an injured performer can't win, lose or run in" {
   var locker_room = Backstage.new(1)

@@ -3,16 +3,11 @@ import ./calendar { is_finale }
 import ./card { Bout, Deed, Finish, RunIn }
 import ./cast { Performer }
 import ./memory { Wrong, total_heat }
-import ./season { Booking, Season, roof_price }
+import ./season { Booking, Season, attempt, roof_price }
 
 // `sporting` books only clean matches, `hasty` settles each score at once, and `patient` waits
 // until a feud can get no hotter.
 type Style = sporting | hasty | patient
-
-fn attempt(edit game: Season, booking: Booking) -> Bool {
-  game.book(booking) catch _ { return false }
-  true
-}
 
 fn heat(game: Season, wrong: Wrong, weeks_ahead: Int) -> Int {
   total_heat(game.crowd.memory.owed(wrong.victim, wrong.offender), game.week + weeks_ahead)

@@ -2,7 +2,7 @@ const opener = Bout { winner: :dot, loser: :rex, finish: :clean }
 const middle = Bout { winner: :sal, loser: :pip, finish: :squash }
 const closer = Bout { winner: :vic, loser: :june, finish: :dirty }
 
-fn card_of(bouts: [Bout]) -> Card {
+pub fn card_of(bouts: [Bout]) -> Card {
   var card = Card.new()
   for bout in bouts { card.add(bout) }
   card

@@ -1,10 +1,10 @@
+import ./card { card_of }
+
 const dot_beats_rex = Bout { winner: :dot, loser: :rex, finish: :clean }
 const sal_beats_pip = Bout { winner: :sal, loser: :pip, finish: :clean }
 
 fn Crowd.see(edit self, week: Week, bouts: [Bout]) -> Night {
-  var card = Card.new()
-  for bout in bouts { card.add(bout) }
-  @watch(card, week, injured: [])
+  @watch(card_of(bouts), week, injured: [])
 }
 
 test "famous names sell tickets, most of all in the main event" {

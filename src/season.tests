@@ -362,15 +362,16 @@ fn Model.check(self, game: Season) {
   }
 }
 
-fn Season.accepts(edit self, booking: Booking) -> Bool {
-  @book(booking) catch _ { return false }
+// Returns whether the booking is accepted.
+pub fn attempt(edit game: Season, booking: Booking) -> Bool {
+  game.book(booking) catch _ { return false }
   true
 }
 
 fn anyone(edit rng: random.Rng) -> Performer { Performer.all[rng.below(8)] }
 
 fn book_in_both(edit game: Season, edit model: Model, booking: Booking) {
-  expect game.accepts(booking) == model.book(booking, game.week)
+  expect attempt(edit game, booking) == model.book(booking, game.week)
   expect game.card.bouts == model.plan.bouts and game.card.tape == model.plan.tape
   expect game.card.promise.map(poster => Promise.of(poster)) == model.plan.promise
   expect game.card.postpones == model.plan.postpones
@@ -570,11 +571,11 @@ fn play_every_tape(seed: Int) -> List<Tape> {
   while not game.is_over() {
     for winner in Performer.all {
       for loser in Performer.all {
-        _ = game.accepts(:bout(Bout { winner, loser, finish: :clean }))
+        _ = attempt(edit game, :bout(Bout { winner, loser, finish: :clean }))
       }
     }
 
-    _ = game.accepts(:play_tape(game.backstage.tapes.size))
+    _ = attempt(edit game, :play_tape(game.backstage.tapes.size))
     if game.ring_bell().night.screening is some(screening) { played.push(screening.tape) }
   }
 
