@@ -50,7 +50,8 @@ pub fn Crowd.watch(edit self, card: Card, week: Week, injured: [Performer]) -> N
 
   claim every wrong: Wrong {
     if wrong.week == week {
-      @memory.times_dropped(wrong) == (old @memory).times_dropped(wrong)
+      @memory.times_forgotten_or_dismissed(wrong)
+        == (old @memory).times_forgotten_or_dismissed(wrong)
     }
   }
 
@@ -127,7 +128,7 @@ pub fn Crowd.watch(edit self, card: Card, week: Week, injured: [Performer]) -> N
 
   // A broken or postponed promise costs regulars after the night's usual change, down to the
   // last 20.
-  spec won = excitement(result.week, result.screening, result.reactions, result.gone_stale)
+  spec won = excitement(result.week, result.screening, result.reactions, result.forgotten)
   spec usual = max(old @regulars + won - (old self).expectation(), 20)
   claim @regulars == max(usual - (result.outcome?.due_penalty() else 0), 20)
   claim result.walkouts == usual - @regulars
@@ -143,8 +144,8 @@ pub fn Crowd.watch(edit self, card: Card, week: Week, injured: [Performer]) -> N
   attendance = @turnout(card) + (outcome?.extra else 0)
   screening = card.tape.map(tape => @watch_tape(tape, week))
   reactions = @watch_bouts(card, week, attendance)
-  gone_stale = @memory.forget_stale(week + 1)
-  @change_regulars(excitement(week, screening, reactions, gone_stale) - @expectation())
+  forgotten = @memory.forget(week + 1)
+  @change_regulars(excitement(week, screening, reactions, forgotten) - @expectation())
   walkouts = @close_doors(card, week, outcome)
   Night {
     week,
@@ -152,7 +153,7 @@ pub fn Crowd.watch(edit self, card: Card, week: Week, injured: [Performer]) -> N
     screening,
     reactions,
     announced: card.promise,
-    gone_stale,
+    forgotten,
     outcome,
     walkouts,
   }
@@ -161,12 +162,13 @@ pub fn Crowd.watch(edit self, card: Card, week: Week, injured: [Performer]) -> N
 // Word gets out that two enemies are really friends. Their feud is over, and they count as allies.
 // Returns their posters, which are taken down.
 pub fn Crowd.learn_of_friendships(edit self, pairs: [Pair]) -> List<Poster> {
-  // Each costs eight regulars, ends that feud unpaid and loses its posters. The rest is left as it
-  // was.
+  // Each costs eight regulars, dismisses that feud's wrongs and loses its posters. The rest is left
+  // as it was.
   claim @regulars == max(old @regulars - 8 * pairs.size, 20)
   claim every wrong: Wrong {
-    is_dropped = pairs.has(Pair.of(wrong.offender, wrong.victim))
-    @memory.open.count_of(wrong) == if is_dropped { 0 } else { (old @memory.open).count_of(wrong) }
+    is_dismissed = pairs.has(Pair.of(wrong.offender, wrong.victim))
+    @memory.open.count_of(wrong)
+      == if is_dismissed { 0 } else { (old @memory.open).count_of(wrong) }
   }
 
   claim every wrong in @memory.open { (old @memory.open).has(wrong) }

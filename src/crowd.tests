@@ -84,8 +84,8 @@ test "the undercard pays half, except in the finale" {
 
 test "the crowd gives up on a wrong that's left too long" {
   var crowd = crowd_that_saw_cheating()
-  expect crowd.see(4, []).gone_stale.is_empty()
-  expect crowd.see(5, []).gone_stale.size == 1
+  expect crowd.see(4, []).forgotten.is_empty()
+  expect crowd.see(5, []).forgotten.size == 1
   expect crowd.see(6, [dot_beats_rex]).bonus() == 0
 }
 

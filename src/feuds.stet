@@ -5,7 +5,7 @@ import ./memory { Memory, Wrong, total_heat }
 
 // All that one offender owes one victim. Their forgotten wrongs have no heat left, but one may
 // still have had some last Sunday.
-type Feud { wrongs: List<Wrong>, forgotten: List<Wrong> = [] } where not wrongs.is_empty()
+type Feud { open: List<Wrong>, forgotten: List<Wrong> } where not open.is_empty()
 
 pub fn talk(memory: Memory, week: Int) -> Text {
   if memory.open.is_empty() {
@@ -14,11 +14,11 @@ pub fn talk(memory: Memory, week: Int) -> Text {
 
   var text = "People are talking about\n"
   for feud in hottest_first(memory, week) {
-    first = feud.wrongs[0]
+    first = feud.open[0]
     text.add(
       "  {first.victim.first_name()} wants {first.offender.first_name()}: {feud.outlook(week)}\n"
     )
-    text.add("    {grievance(feud.wrongs)}\n")
+    text.add("    {grievance(feud.open)}\n")
   }
 
   text
@@ -26,15 +26,15 @@ pub fn talk(memory: Memory, week: Int) -> Text {
 
 fn hottest_first(memory: Memory, week: Int) -> List<Feud> {
   groups = memory.open.group_by(wrong => (wrong.victim, wrong.offender))
-  feuds = groups.map((rivals, wrongs) => Feud {
-    wrongs,
+  feuds = groups.map((rivals, open) => Feud {
+    open,
     forgotten: memory.forgotten.filter(wrong => (wrong.victim, wrong.offender) == rivals),
   })
 
   feuds.sorted_by(feud => -feud.heat(week))
 }
 
-fn Feud.heat(self, week: Int) -> Int { total_heat(@wrongs, week) + total_heat(@forgotten, week) }
+fn Feud.heat(self, week: Int) -> Int { total_heat(@open, week) + total_heat(@forgotten, week) }
 
 // The earliest of the hottest weeks that the season has left.
 fn Feud.best_week(self, this_week: Int) -> Int {

@@ -9,7 +9,7 @@ fn memory_of(wrongs: [Wrong]) -> Memory {
 }
 
 test "a feud builds, ripens and fades" {
-  feud = Feud { wrongs: [cheated] }
+  feud = Feud { open: [cheated], forgotten: [] }
   expect feud.outlook(2) == "heat 8 this Sunday, building to 20 in week 3."
   expect feud.outlook(3) == "heat 20 this Sunday, RIPE NOW."
   expect feud.outlook(4) == "heat 13 this Sunday, and going stale."
@@ -18,7 +18,7 @@ test "a feud builds, ripens and fades" {
 
 test "a feud that's past its peak isn't ripe, even with a young wrong in it" {
   betrayed = Wrong { ..cheated, offense: :betrayal, week: 2 }
-  feud = Feud { wrongs: [betrayed, Wrong { ..cheated, week: 6 }] }
+  feud = Feud { open: [betrayed, Wrong { ..cheated, week: 6 }], forgotten: [] }
   expect feud.outlook(7) == "heat 48 this Sunday, and going stale."
   expect feud.outlook(8) == "heat 40 this Sunday, and going stale."
 }
@@ -31,13 +31,13 @@ test "a feud is ripe in just the week that it was building to" (deeds: [Offense?
     }
 
     is_due = talk(remembered, week).contains(" in week {week + 1}.")
-    _ = remembered.forget_stale(week + 1)
+    _ = remembered.forget(week + 1)
     expect talk(remembered, week + 1).contains("RIPE NOW.") == is_due
   }
 }
 
 test "the outlook ends with the season" {
-  feud = Feud { wrongs: [Wrong { ..cheated, week: 11 }] }
+  feud = Feud { open: [Wrong { ..cheated, week: 11 }], forgotten: [] }
   expect feud.outlook(12) == "heat 8 this Sunday, and it's the last chance."
 }
 

@@ -16,7 +16,8 @@ pub data Wrong { offender: Performer, victim: Performer, offense: Offense, week:
 
 pub fn Wrong.best_week(self) -> Int { @week + @offense.weeks_to_ripen }
 
-pub fn Wrong.stale_week(self) -> Int { @best_week() + weeks_to_fade }
+// The first week in which it has no heat left.
+pub fn Wrong.forgotten_week(self) -> Int { @best_week() + weeks_to_fade }
 
 // The heat that a wrong should have in each week, from the night that it's seen. The figures are
 // written out, so that the claims don't rest on the formula that they check.
@@ -36,20 +37,20 @@ pub spec fn Wrong.due_heat(self, week: Int) -> Int {
 pub fn Wrong.heat(self, week: Int) -> Int {
   claim result == @due_heat(week)
   claim 0 <= result <= @offense.peak_heat
-  claim (result > 0) == (@week <= week < @stale_week())
+  claim (result > 0) == (@week <= week < @forgotten_week())
 
-  if not @week <= week < @stale_week() { return 0 }
+  if not @week <= week < @forgotten_week() { return 0 }
   if week > @best_week() {
-    return @offense.peak_heat * (@stale_week() - week) / weeks_to_fade
+    return @offense.peak_heat * (@forgotten_week() - week) / weeks_to_fade
   }
 
   @offense.peak_heat * (week - @week + 1).pow(2) / (@offense.weeks_to_ripen + 1).pow(2)
 }
 
-pub proof fn heat_grows_and_then_goes_stale(wrong: Wrong, week: Int, next_week: Int) {
+pub proof fn heat_rises_and_then_falls(wrong: Wrong, week: Int, next_week: Int) {
   require wrong.week <= week, next_week == week + 1
   claim if week < wrong.best_week() { wrong.heat(week) < wrong.heat(next_week) }
-  claim if wrong.best_week() <= week < wrong.stale_week() {
+  claim if wrong.best_week() <= week < wrong.forgotten_week() {
     wrong.heat(week) > wrong.heat(next_week)
   }
 }
@@ -61,12 +62,14 @@ pub fn total_heat(wrongs: [Wrong], week: Int) -> Int {
   wrongs.sum(wrong => wrong.heat(week))
 }
 
+// A wrong is open from when it's seen until it ends, in one of three ways. It's avenged by its
+// victim, forgotten when its heat runs out, or dismissed when its two are exposed as friends.
 pub type Memory {
   pub readonly seen: List<Wrong> = [],
-  pub readonly open: List<Wrong> = [],  // neither avenged nor forgotten
+  pub readonly open: List<Wrong> = [],  // not yet avenged, forgotten or dismissed
   pub readonly avenged: List<Wrong> = [],
-  pub readonly forgotten: List<Wrong> = [],  // those that were still open when they went stale
-  pub readonly sold: List<Wrong> = [],       // those that have sold tickets, through a poster
+  pub readonly forgotten: List<Wrong> = [],
+  pub readonly sold: List<Wrong> = [],  // those that have sold tickets, through a poster
 }
   // Only a wrong that was seen can be avenged, and no more often than it was seen.
   claim every wrong: Wrong {
@@ -81,8 +84,8 @@ pub spec fn Memory.times_seen(self, offender: Performer, victim: Performer) -> I
   @seen.count(wrong => wrong.offender == offender and wrong.victim == victim)
 }
 
-// How often this wrong has been seen, and is neither open nor avenged.
-pub spec fn Memory.times_dropped(self, wrong: Wrong) -> Int {
+// How often this wrong has ended unpaid.
+pub spec fn Memory.times_forgotten_or_dismissed(self, wrong: Wrong) -> Int {
   @seen.count_of(wrong) - @open.count_of(wrong) - @avenged.count_of(wrong)
 }
 
@@ -129,13 +132,14 @@ pub fn Memory.avenge(edit self, victim: Performer, offender: Performer) -> List<
   settled
 }
 
-// Drops a feud that has turned out to be an act.
+// Ends the open wrongs between two who have been exposed as friends. Nothing looks back at those,
+// so they have no list.
 pub fn Memory.dismiss(edit self, pair: Pair) {
   @open.retain(wrong => Pair.of(wrong.offender, wrong.victim) != pair)
 }
 
 // Forgets the wrongs that nobody will care about by this week, and returns them.
-pub fn Memory.forget_stale(edit self, week: Int) -> List<Wrong> {
+pub fn Memory.forget(edit self, week: Int) -> List<Wrong> {
   claim every wrong: Wrong {
     @open.has(wrong) == ((old @open).has(wrong) and (week < wrong.week or wrong.due_heat(week) > 0))
   }
@@ -145,8 +149,8 @@ pub fn Memory.forget_stale(edit self, week: Int) -> List<Wrong> {
     (@open + @forgotten).count_of(wrong) == (old @open + old @forgotten).count_of(wrong)
   }
 
-  stale = @open.filter(wrong => wrong.stale_week() <= week)
-  @open.retain(wrong => wrong.stale_week() > week)
-  @forgotten.extend(stale)
-  stale
+  forgotten = @open.filter(wrong => wrong.forgotten_week() <= week)
+  @open.retain(wrong => wrong.forgotten_week() > week)
+  @forgotten.extend(forgotten)
+  forgotten
 }

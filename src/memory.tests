@@ -27,11 +27,11 @@ test "revenge settles one victim's score with one offender, once" {
   expect memory.open == others
 }
 
-test "a stale wrong can't be avenged" {
+test "a forgotten wrong can't be avenged" {
   var memory = Memory.new()
   memory.witness(cheated)
-  expect memory.forget_stale(5) == []
-  expect memory.forget_stale(6) == [cheated]
+  expect memory.forget(5) == []
+  expect memory.forget(6) == [cheated]
   expect memory.avenge(:dot, :rex) == []
 }
 

@@ -21,7 +21,7 @@ fn news(report: Report) -> List<Text> {
   aftermath = report.aftermath
   var items = aftermath.injuries.map(injury => diagnosis(injury, report.night.week))
   for who in aftermath.recovered { items.push("{who.first_name()} is cleared to wrestle.") }
-  for wrong in report.night.gone_stale {
+  for wrong in report.night.forgotten {
     items.push("{commentary.grievance([wrong])} Nobody cares any more.")
   }
 

@@ -43,7 +43,7 @@ pub type Season {
   claim every bout in @card.bouts {
     @backstage.sting(bout, @crowd) <= @backstage.condition(bout.loser).goodwill
   }
-  // A stale wrong is off the crowd's list.
+  // A wrong with no heat left is off the crowd's list.
   claim every wrong in @crowd.memory.open { wrong.due_heat(@week) > 0 }
   // Only a tape that's still on the shelf can be played.
   claim if @card.tape is some(tape) { @backstage.tapes.has(tape) }

@@ -110,7 +110,8 @@ fn Crowd.watch_bouts(edit self, card: Card, week: Week, attendance: Size) -> Lis
     }
 
     invariant every wrong: Wrong {
-      @memory.times_dropped(wrong) == (old @memory).times_dropped(wrong)
+      @memory.times_forgotten_or_dismissed(wrong)
+        == (old @memory).times_forgotten_or_dismissed(wrong)
     }
 
     proof nobody_wrestles_twice(card, index)
@@ -144,7 +145,7 @@ fn Crowd.watch_bout(edit self, bout: Bout, stage: Stage) -> Reaction {
 
   claim every wrong in @memory.open { (old @memory.open).has(wrong) or wrong.week == stage.week }
   claim every wrong: Wrong {
-    @memory.times_dropped(wrong) == (old @memory).times_dropped(wrong)
+    @memory.times_forgotten_or_dismissed(wrong) == (old @memory).times_forgotten_or_dismissed(wrong)
   }
 
   claim every offender: Performer, victim: Performer {

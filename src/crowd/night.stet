@@ -2,7 +2,7 @@
 part of crowd
 
 const ticket_price = 5
-const fans_lost_per_stale_wrong = 2
+const fans_lost_per_forgotten_wrong = 2
 const welcome_surprises = 2  // After this many in a night, the crowd groans.
 
 // A tape that was played, and what the crowd called the wrong on it.
@@ -15,9 +15,9 @@ pub data Night {
   screening: Screening?,
   reactions: List<Reaction>,
   announced: Poster?,
-  gone_stale: List<Wrong>,
-  outcome: Outcome?,  // of the poster for tonight
-  walkouts: Int,      // the regulars who left over a broken or postponed promise
+  forgotten: List<Wrong>,  // the wrongs whose last chance this was
+  outcome: Outcome?,       // of the poster for tonight
+  walkouts: Int,           // the regulars who left over a broken or postponed promise
 }
 
 pub fn Night.ticket_money(self) -> Int { @attendance * ticket_price }
@@ -40,11 +40,11 @@ fn surprise_count(screening: Screening?, reactions: [Reaction]) -> Int {
 }
 
 // The regulars that a night wins, before any drift off or walk out over a poster.
-fn excitement(week: Int, screening: Screening?, reactions: [Reaction], gone_stale: [Wrong]) -> Int {
+fn excitement(week: Int, screening: Screening?, reactions: [Reaction], forgotten: [Wrong]) -> Int {
   surprises = surprise_count(screening, reactions)
   reactions.sum(reaction => reaction.excitement(week))
     + (if surprises > welcome_surprises { -3 } else { 2 * surprises })
-    - fans_lost_per_stale_wrong * gone_stale.size
+    - fans_lost_per_forgotten_wrong * forgotten.size
 }
 
 fn Reaction.excitement(self, week: Int) -> Int {

@@ -53,7 +53,7 @@ fn Model.has_feud(self, pair: Pair, week: Int) -> Bool {
 }
 
 // Those that were forgotten are still here, with the heat that they had. One that was avenged has
-// none, and one that was exposed is gone.
+// none, and one that an exposure dismissed is gone.
 pub fn Model.feud(self, victim: Performer, offender: Performer) -> List<Grudge> {
   @grudges.filter(grudge => grudge.victim == victim and grudge.offender == offender)
 }

@@ -7,7 +7,7 @@ fn Game.expect_talk(edit self, lines: Str, talk: Str) {
   expect @play("feuds").contains("\n  {talk}\n")
 }
 
-test "the talk of the town follows each show, until it goes stale" {
+test "the talk of the town follows each show, until it's forgotten" {
   var game = Game.new(1)
   expect game.play("rex cheats dot; bell").contains("Dot wants Rex: heat 8 this Sunday")
   expect game.play("skip; feuds").contains("RIPE NOW")
