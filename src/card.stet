@@ -59,9 +59,9 @@ pub type Mistake =
   | not_wrestling(Performer)
   | own_match(Performer)
   | no_run_in
-  | no_such_secret
-  | no_show
-  | no_reveal
+  | no_such_tape
+  | no_show_to_play_tape
+  | no_tape
   | no_show_to_announce
   | week_out_of_reach(this_week: Int)
   | week_taken(Poster)
@@ -99,7 +99,7 @@ pub proof fn nobody_wrestles_twice(card: Card, index: Int) {
   }
 }
 
-// A card's tape or promise, as a list of at most one.
+// Any optional value, as a list of at most one.
 pub spec fn listed<T: Exact>(item: T?) -> [T] {
   if item is some(one) { [one] } else { [] }
 }
@@ -220,12 +220,12 @@ pub fn Card.make_main_event(edit self, number: Int) {
 
 // Plays this tape, in place of any other.
 pub fn Card.play_tape(edit self, tape: Tape) {
-  if @bouts.is_empty() { fail Mistake.no_show }
+  if @bouts.is_empty() { fail Mistake.no_show_to_play_tape }
   @tape = tape
 }
 
 pub fn Card.cut_tape(edit self) {
-  if @tape is none { fail Mistake.no_reveal }
+  if @tape is none { fail Mistake.no_tape }
   @tape = none
 }
 

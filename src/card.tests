@@ -67,6 +67,6 @@ test "a tape is never played to an empty hall" {
   var card = card_of([opener])
   card.play_tape(tape)
   card.cut(1)
-  expect card.cut_tape() fails :no_reveal
-  expect card.play_tape(tape) fails :no_show
+  expect card.cut_tape() fails :no_tape
+  expect card.play_tape(tape) fails :no_show_to_play_tape
 }

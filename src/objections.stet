@@ -17,9 +17,9 @@ pub fn mistake(reason: Mistake) -> Text {
     :own_match(performer) =>
       "{performer.first_name()} is in that match, so it would surprise nobody."
     :no_run_in => "That match has no run-in."
-    :no_such_secret => "No tape has that number. Type secrets for the list."
-    :no_show => "Nobody comes just for a tape. Book a match first."
-    :no_reveal => "There's no tape on the card."
+    :no_such_tape => "No tape has that number. Type secrets for the list."
+    :no_show_to_play_tape => "Nobody comes just for a tape. Book a match first."
+    :no_tape => "There's no tape on the card."
     :no_show_to_announce => "There's no show to announce it at. Book a match first."
     :week_out_of_reach(this_week) => "A promise is for 1 to {max_notice} weeks ahead, within the season. {weeks_in_reach(this_week)}"
     :week_taken(poster) => "Week {poster.week} already has a poster: {matchup(poster.pair)}."

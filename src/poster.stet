@@ -57,7 +57,10 @@ pub spec fn Outcome.due_penalty(self) -> Int {
 
 // The regulars that it drives off, unless too few are left.
 pub fn Outcome.penalty(self) -> Int {
-  if @verdict is :postponed { return fans_lost_per_postponement }
-  if @verdict is not :broken { return 0 }
-  if @injured.is_empty() { fans_lost_per_broken_promise } else { fans_lost_with_an_excuse }
+  match @verdict {
+    :kept | :stand_in(_) => 0
+    :broken if @injured.is_empty() => fans_lost_per_broken_promise
+    :broken => fans_lost_with_an_excuse
+    :postponed => fans_lost_per_postponement
+  }
 }

@@ -80,10 +80,10 @@ pub fn standing(season: Season) -> Text {
 }
 
 pub fn ending(season: Season) -> Text {
-  "THE SEASON IS OVER. The roof fund stands at {dollars(season.fund)}.\n{verdict(season.fund)}"
+  "THE SEASON IS OVER. The roof fund stands at {dollars(season.fund)}.\n{epilogue(season.fund)}"
 }
 
-fn verdict(fund: Int) -> Str {
+fn epilogue(fund: Int) -> Str {
   if fund >= roof_price * 3 / 2 {
     "The hall gets a new roof, and a neon sign with your name on it."
   } else if fund >= roof_price {
@@ -97,7 +97,7 @@ fn verdict(fund: Int) -> Str {
   }
 }
 
-expect verdict(roof_price).contains("new roof") and verdict(roof_price - 1).contains("tarp")
-expect verdict(9000).contains("neon") and verdict(8999).contains("another season")
-expect verdict(3000).contains("tarp") and verdict(2999).contains("buckets")
-expect verdict(0).contains("buckets") and verdict(-1).contains("sell the ring")
+expect epilogue(roof_price).contains("new roof") and epilogue(roof_price - 1).contains("tarp")
+expect epilogue(9000).contains("neon") and epilogue(8999).contains("another season")
+expect epilogue(3000).contains("tarp") and epilogue(2999).contains("buckets")
+expect epilogue(0).contains("buckets") and epilogue(-1).contains("sell the ring")

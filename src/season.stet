@@ -143,7 +143,7 @@ pub fn Season.book(edit self, booking: Booking) {
     :cut_run_in(number) => draft.cut_run_in(number)
     :main_event(number) => draft.make_main_event(number)
     :play_tape(number) => {
-      if not 1 <= number <= @backstage.tapes.size { fail Mistake.no_such_secret }
+      if not 1 <= number <= @backstage.tapes.size { fail Mistake.no_such_tape }
       draft.play_tape(@backstage.tapes[number - 1])
     }
     :cut_tape => draft.cut_tape()
