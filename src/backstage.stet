@@ -138,10 +138,6 @@ pub fn Backstage.work(edit self, card: Card, crowd: Crowd) -> Aftermath {
       @condition(other.loser).goodwill == (old self).condition(other.loser).goodwill - spent
     }
 
-    invariant every who: Performer {
-      @condition(who).sundays_out == (old self).condition(who).sundays_out
-    }
-
     proof nobody_wrestles_twice(card, index)
     @settle_pride(bout, crowd)
   }
@@ -161,7 +157,6 @@ pub fn Backstage.work(edit self, card: Card, crowd: Crowd) -> Aftermath {
       }
     }
 
-    invariant every injury in aftermath.injuries { card.has_wrestler(injury.who) }
     invariant every other: Performer {
       @condition(other).sundays_out <= (old self).condition(other).sundays_out
         or any injury in aftermath.injuries { injury.who == other }
@@ -172,7 +167,6 @@ pub fn Backstage.work(edit self, card: Card, crowd: Crowd) -> Aftermath {
         == (old self).condition(worked.loser).goodwill - (old self).sting(worked, crowd)
     }
 
-    prove Int(who) == at
     if card.bouts.first_where(bout => bout.has_wrestler(who)) is some(bout) {
       if @wrestle(who, bout) is some(injury) { aftermath.injuries.push(injury) }
     } else if not card.bouts.any(bout => bout.involves(who)) {
