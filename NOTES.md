@@ -14,7 +14,7 @@
 11. Every poster ends exactly once: it's kept, broken, or taken down by an exposure. Exposures come after the show, so one doesn't excuse a promise that was just broken, or give back the money or the regulars that a new poster or a postponement has just cost.
 12. A postponement only moves a poster. That night, the poster draws nobody extra and uses no wrong.
 13. The card's head count and money are the bell's.
-14. The feuds list calls a feud RIPE NOW only when it's hotter than on last week's list, and always in the week that it was building to, unless that's the finale or a new wrong, revenge or exposure has touched it. It goes by the total heat of one offender's wrongs to one victim, and says the first of these that fits:
+14. A feud is never called RIPE NOW when its heat is the same as on last week's list, or lower. It always is in the week that it was building to, unless that's the finale, or a new wrong, revenge or exposure has touched it. The list goes by the total heat of one offender's wrongs to one victim, and says the first of these that fits:
     - The feud is building if a later Sunday of the season will be hotter.
     - It's the last chance in the finale, or if no heat will be left next week.
     - It's RIPE NOW if it's hotter than those wrongs really were last Sunday. That counts one that was done that night or has since been forgotten, and never one that was avenged or dismissed.

@@ -106,7 +106,7 @@ Stet's prover checks that these rules hold for every season and every booking, w
 - No wrong is paid for twice, and no tape is played twice.
 - The bonus is just the one given above, rounded down to a dollar.
 - A wrong's heat rises every week until it's ripe, and then falls every week until it's gone. Then the wrong is forgotten, and can't be avenged.
-- Each wrong that's shown is remembered just once, and is open after that show unless it was avenged there.
+- Each wrong that's shown is remembered just once, and is open at the end of that show unless it was avenged there.
 - An open wrong stays open until it's forgotten, an exposure dismisses it or the victim's honest win settles it.
 - If one of two who began the night as allies wrongs the other, the crowd remembers a betrayal between them.
 
